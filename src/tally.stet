@@ -1,0 +1,53 @@
+// Decides which shots are accepted, and adds each to the sums for the filter that it came through.
+import ./hardware { Filter, Frame, filter_count }
+import ./sums { Sums, is_added_once }
+
+pub type Tally {
+  pub readonly by_filter: [Sums; filter_count],
+  // The number of the last shot that's been accounted for.
+  pub readonly fired: u32 = 0,
+  // Shots that were taken while the wheel was moving, so that their attenuation is unknown.
+  pub readonly rejected: u32 = 0,
+  // Shots that were never recorded, because neither buffer was free.
+  pub readonly lost: u32 = 0,
+}
+  // Every shot is accounted for, and none twice.
+  claim @fired == @by_filter.sum(each => each.shots) + @rejected + @lost
+
+pub fn Tally.new() -> Tally { Tally { by_filter: [Sums(); filter_count] } }
+
+pub fn Tally.through(self, filter: Filter) -> read Sums { @by_filter[Int(filter)] }
+
+pub fn Tally.accepted(self) -> Int { @by_filter.sum(each => Int(each.shots)) }
+
+pub fn Tally.record(edit self, frame: Frame) {
+  // A new shot is added once to its own filter's sums, and to no others.
+  claim every filter: Filter {
+    if frame.shot > old @fired and frame.filter == filter {
+      is_added_once((old self).through(filter), frame, @through(filter))
+    } else {
+      identical(@through(filter), (old self).through(filter))
+    }
+  }
+
+  // From then on it isn't new.
+  claim @fired == max(old @fired, frame.shot)
+  claim never allocates
+
+  if frame.shot <= @fired { return }
+  @lost += frame.shot - @fired - 1
+  @fired = frame.shot
+  match frame.filter {
+    some(filter) => @by_filter[Int(filter)].add(frame)
+    none => @rejected += 1
+  }
+}
+
+// Ends a run of `fired` shots. Those after the last one that was recorded are lost.
+pub fn Tally.close(edit self, fired: u32) {
+  require fired >= @fired
+  claim @fired == fired and identical(@by_filter, old @by_filter)
+
+  @lost += fired - @fired
+  @fired = fired
+}
