@@ -44,3 +44,30 @@ pub data Frame {
   analog: [u16; gate_count] = [analog_baseline; gate_count],
   counts: [u8; gate_count] = [0; gate_count],
 }
+
+pub type Buffer = ping | pong
+
+pub fn Buffer.other(self) -> Buffer {
+  if self == :ping { :pong } else { :ping }
+}
+
+// The laser fires at its own pace, and the digitizer fills its two buffers in turn, beginning with
+// ping. A full buffer belongs to the driver until it's released. While both are full, the detector
+// is gated off and shots are lost.
+pub port Lidar {
+  start(shots: u32, filter: Filter)
+
+  // An interrupt is only a hint: one may stand for two buffers, or for none. `finished` means that
+  // the laser has stopped and both buffers are free.
+  wait() -> interrupt | finished
+
+  is_full(buffer: Buffer) readonly -> Bool
+  fetch(buffer: Buffer, edit frame: Frame)
+  release(buffer: Buffer)
+
+  // The wheel takes a few shots to arrive, and meanwhile passes no more light than `filter` would.
+  select(filter: Filter)
+
+  stop()
+  shots_fired() readonly -> u32
+}

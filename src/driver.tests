@@ -1,0 +1,56 @@
+import ./air
+import ./hardware { Filter, analog_full_scale, background_gates }
+import ./simulator/detector { true_gain }
+import ./simulator/instrument { Instrument, Percent }
+import ./simulator/sky { parse }
+
+fn run(sky: Str, shots: u32, seed: Int = 1, stalls: Percent = 0) -> (Tally, Ending) {
+  var tally = Tally()
+  ending = with Lidar = Instrument(parse(sky), seed, stalls) { acquire(shots, edit tally) }
+  (tally, ending)
+}
+
+fn Tally.shots_by_filter(self) -> List<u32> { Filter.all.map(filter => @through(filter).shots) }
+
+test "a clear sky loses only the shots that the wheel spoils" {
+  (tally, ending) = run("", 100)
+  expect ending == :complete
+  expect tally.shots_by_filter() == [43, 16, 16, 16] and tally.rejected == 9 and tally.lost == 0
+}
+
+test "however the computer stalls, each buffer that's filled is recorded once" {
+  var tally = Tally()
+  with Lidar = Instrument(parse(""), each(1..4), each(30, 100)) {
+    expect acquire(150, edit tally) == :complete
+    buffers = Lidar.release.calls.map(call => call.args.buffer)
+    expect tally.accepted() + tally.rejected == buffers.size
+    for at, buffer in buffers { expect Int(buffer) == at % 2 }
+  }
+
+  expect tally.fired == 150 and tally.lost > 0
+}
+
+test "a cloud that's there from the start never overwhelms the detector" {
+  (tally, _) = run("cloud 900..1200 depth 4", 100)
+  expect tally.shots_by_filter() == [0, 0, 81, 16]
+  expect tally.by_filter.all(sums => not sums.peak_analog.has(analog_full_scale))
+}
+
+test "a cloud that arrives overwhelms the detector for two shots at most, and then it recovers" {
+  (tally, ending) = run("cloud 900..1200 depth 9 shots 300..400", 700, each(1..3), each(0, 100))
+  expect ending == :complete
+
+  // With no filter, each shot of the cloud's first gate was either clear air or clipped.
+  open = tally.through(:open)
+  gate = background_gates + 30
+  clear_code = 100.0 + true_gain * air.clear_echo(gate)
+  clipped =
+    ((F64(open.analog[gate]) - clear_code * F64(open.shots)) / (4095.0 - clear_code)).round()
+  expect clipped == 1.0 or clipped == 2.0
+  expect open.shots > 100 and tally.through(:dark).shots > 50
+}
+
+test "fog that overwhelms the darkest filter stops the laser" {
+  (tally, ending) = run("cloud 0..200 depth 30", 1000, stalls: each(0, 100))
+  expect ending == :stopped_for_safety and 1 <= tally.accepted() <= 2
+}
