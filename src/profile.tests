@@ -1,0 +1,68 @@
+import ./fit { best_fit }
+import ./helpers { Sample, observe, record_shots }
+import ./simulator/optics { light_at }
+import ./simulator/sky { parse }
+
+// Clear air at this gate sends about 20 photons.
+const test_gate = 400
+
+fn Tally.add_shots(edit self, shots: Int, filter: Filter, analog: u16, count: u8) {
+  record_shots(edit self, shots, filter, [Sample { gate: test_gate, analog, count }])
+}
+
+fn Tally.reading(self, gain: F64? = 2.0) -> Reading {
+  join(self, gain)[test_gate - background_gates].reading
+}
+
+type FewShots = Int where 0 <= it <= 3
+
+test "the same light reads the same through any mix of filters" (shots: [FewShots; 3]) {
+  // Each line is 216 photons, by the analog channel in the first three and the counter in the last.
+  var tally = Tally()
+  tally.add_shots(shots[0], :open, 532, 41)
+  tally.add_shots(shots[1], :light, 172, 30)
+  tally.add_shots(shots[2], :medium, 112, 30)
+  tally.add_shots(2, :dark, 100, 1)
+  :measured(echo) = tally.reading() else panic("not measured")
+  expect echo.photons.is_near(216.0, 1e-9)
+}
+
+test "a clipped height is taken from the darker filter alone" {
+  var tally = Tally()
+  tally.add_shots(2, :open, 4095, 50)
+  expect tally.reading() is :too_bright
+  tally.add_shots(5, :dark, 300, 33)
+  expect tally.reading() is :filtered(echo) and echo.photons.is_near(21_600.0, 1e-9)
+}
+
+test "a cloud that's gone before the filter arrives isn't forgotten" {
+  var tally = Tally()
+  tally.add_shots(1, :open, 4095, 50)
+  tally.add_shots(16, :dark, 100, 0)
+  expect tally.reading() is :too_bright
+}
+
+test "without a fit, no gain is made up" {
+  var tally = Tally()
+  expect tally.reading(none) is :unmeasured
+  tally.add_shots(1, :open, 200, 30)
+  expect tally.reading(none) is :unmeasured
+  tally.add_shots(1, :dark, 200, 30)
+  expect tally.reading(none) is :too_bright
+}
+
+test "the profile is the true echo, within its stated errors and the gain's" {
+  text = "ash 900..1500 depth 0.1\nash 4000..5000 depth 0.05\n"
+  truth = light_at(parse(text), 1)
+  tally = observe(text + each("", "daylight 1"), 400)
+  var squared_errors = 0.0
+  for height in join(tally, best_fit(tally)?.gain) {
+    :measured(echo) = height.reading else panic("not measured")
+    spread = echo.standard_error().hypot(0.002 * truth[height.gate])
+    error = (echo.photons - truth[height.gate]) / spread
+    expect error.abs() < 6.0
+    squared_errors += error.powi(2)
+  }
+
+  expect 0.8 < squared_errors / F64(echo_gates) < 1.2
+}
