@@ -1,0 +1,120 @@
+// Cuts a noisy series into segments of steady level.
+//
+// Looking at every interval, and not through a window of one width, finds both a thin bright layer
+// and a deep one that's too faint to show in any one gate, without blurring the edges of either.
+
+// Two levels differ if they're this many standard errors apart. It's high because a profile has a
+// quarter of a million intervals in which noise could pass for a layer.
+pub const significance = 6.0
+
+// They must also differ by this fraction, since errors in the gain and in the dead-time correction
+// don't shrink as shots are added.
+pub const tolerance = 0.05
+
+// A weighted mean of some points, and what's needed to work out its variance.
+pub type Mean { weight: F64, total: F64, shot_noise: F64, other_noise: F64 }
+
+// One point, whose variance is `shot_noise` times its true value, plus `other_noise`. The weight
+// doesn't depend on the value, because that would favor the points that happened to come out low.
+pub fn Mean.of_point(value: F64, shot_noise: F64, other_noise: F64) -> Mean {
+  weight = 1.0 / (shot_noise + other_noise)
+  Mean {
+    weight,
+    total: weight * value,
+    shot_noise: weight * weight * shot_noise,
+    other_noise: weight * weight * other_noise,
+  }
+}
+
+pub fn Mean.level(self) -> F64 { @total / @weight }
+
+// Returns the variance that the mean would have if its true level were this.
+pub fn Mean.variance_at(self, level: F64) -> F64 {
+  (max(level, 0.0) * @shot_noise + @other_noise) / (@weight * @weight)
+}
+
+pub fn Mean.at_least(self) -> F64 { @level() - @margin() }
+pub fn Mean.at_most(self) -> F64 { max(@level(), 0.0) + @margin() }
+fn Mean.margin(self) -> F64 { significance * @variance_at(@level()).sqrt() }
+
+fn Mean.plus(self, other: Mean) -> Mean {
+  Mean {
+    weight: @weight + other.weight,
+    total: @total + other.total,
+    shot_noise: @shot_noise + other.shot_noise,
+    other_noise: @other_noise + other.other_noise,
+  }
+}
+
+const no_points = Mean { weight: 0.0, total: 0.0, shot_noise: 0.0, other_noise: 0.0 }
+
+// Returns the square of how many standard errors apart two means are. Neither is taken to be
+// quieter than it would be at their common level, or a few gates with no photons would look
+// certain.
+inline fn contrast(a: Mean, b: Mean, common_level: F64) -> F64 {
+  variance =
+    a.variance_at(max(a.level(), common_level)) + b.variance_at(max(b.level(), common_level))
+  difference = a.level() - b.level()
+  difference * difference / variance
+}
+
+// The points from `start` up to `end`, which isn't included.
+pub data Segment { start: Int, end: Int, mean: Mean }
+
+// Returns segments that cover the points in order. Each one's level differs from its neighbors'.
+pub fn find_segments(points: [Mean]) -> List<Segment> {
+  var segments = List<Segment>()
+  split(points, 0, edit segments)
+  merge_alike(edit segments)
+  segments
+}
+
+// Cuts out the interval that stands out most from the rest, and does the same within each part.
+fn split(points: [Mean], offset: Int, edit segments: List<Segment>) {
+  if points.is_empty() { return }
+  var from = List.filled(points.size + 1, no_points)
+  for at, point in reverse points { from[at] = from[at + 1].plus(point) }
+
+  common_level = from[0].level()
+  var best = significance * significance, cut: (Int, Int)? = none, before = no_points
+  for start in 1..points.size {
+    before = before.plus(points[start - 1])
+    var inside = no_points
+    for end in start + 1..=points.size {
+      inside = inside.plus(points[end - 1])
+      score = contrast(inside, before.plus(from[end]), common_level)
+      if score > best { (best, cut) = (score, (start, end)) }
+    }
+  }
+
+  if cut is some((start, end)) {
+    split(points[..start], offset, edit segments)
+    split(points[start..end], offset + start, edit segments)
+    split(points[end..], offset + end, edit segments)
+  } else {
+    segments.push(Segment { start: offset, end: offset + points.size, mean: from[0] })
+  }
+}
+
+// Joins neighbors that don't differ, the most alike first.
+fn merge_alike(edit segments: List<Segment>) {
+  while segments.size > 1 {
+    steps = List.filled_by(segments.size - 1, at => step(segments[at].mean, segments[at + 1].mean))
+    at = steps.find_min_by(size => size) else panic("two segments have a step between them")
+    if steps[at] >= 1.0 { return }
+    upper = segments.remove(at + 1)
+    segments[at] = Segment {
+      ..segments[at],
+      end: upper.end,
+      mean: segments[at].mean.plus(upper.mean),
+    }
+  }
+}
+
+// Returns the size of the step between two levels, where 1 is the smallest that counts.
+fn step(a: Mean, b: Mean) -> F64 {
+  by_noise = contrast(a, b, a.plus(b).level()).sqrt() / significance
+  difference = (a.level() - b.level()).abs()
+  allowed = tolerance * max(a.level(), b.level())
+  if difference < allowed { min(by_noise, difference / allowed) } else { by_noise }
+}
