@@ -1,0 +1,150 @@
+// Decides what's at each height.
+//
+// It works on levels, which are echoes as multiples of an empty sky's. In clear air the level is
+// the fraction of the light that gets there and back. So it's 1 at the ground, it never rises, and
+// it only falls across a layer.
+import ./air
+import ./hardware { Gate, gate_meters }
+import ./profile { Echo, Height }
+import ./segments { Mean, Segment, find_segments, significance, tolerance }
+
+// From this backscatter on, a layer is called cloud. That's a visibility of about 2 km.
+const cloud_backscatter = 1e-4
+
+// No kind of particle takes less light than this from the beam, for each unit that it sends back.
+const least_lidar_ratio = 15.0
+
+// Air is only called clear if a layer this deep, with twice the echo, would have been found in it.
+const faint_layer_gates = 10
+
+pub type Finding =
+  | clear
+  | faint_layer(F64)  // its echo is at least this multiple of clear air's
+  | cloud
+  | unseen
+
+// Returns a finding for each height.
+pub fn classify(heights: [Height]) -> List<Finding> {
+  var climb = Climb {}
+  for stretch in heights.chunks_by(height => height.reading is :measured(_)) {
+    if stretch[0].reading is :measured(_) {
+      climb.through_measured(stretch)
+    } else {
+      for height in stretch { climb.through_saturated(height) }
+    }
+  }
+
+  mend_cloud_bases(edit climb.findings)
+  take climb.findings
+}
+
+// What's been learned on the way up from the ground.
+type Climb {
+  findings: List<Finding> = [],
+  // The highest level that clear air could have here, after the layers below.
+  clear_level: F64 = 1.0,
+  // A cloud dims its own upper part, which mustn't be taken for a faint layer on top of it.
+  is_in_cloud: Bool = false,
+}
+
+// Such a height was measured by only some of the shots, so it doesn't say how much the rest were
+// dimmed, and it can't be compared with its neighbors.
+fn Climb.through_saturated(edit self, height: Height) {
+  if height.reading is :unmeasured {
+    @findings.push(:unseen)
+  } else if height.reading.echo() is some(echo) {
+    @add_particles(height.gate, echo, level_of(height.gate, echo))
+  } else {
+    @is_in_cloud = true
+    @findings.push(:cloud)
+  }
+}
+
+fn Climb.through_measured(edit self, stretch: [Height]) {
+  echoes = stretch.filter_map(height => height.reading.echo())
+  points = List.filled_by(stretch.size, at => level_of(stretch[at].gate, echoes[at]))
+  segments = find_segments(points)
+  for index, segment in segments {
+    has_particles = outshines_a_neighbor(segments, index)
+      or segment.mean.at_least() > @clear_level * (1.0 + tolerance)
+
+    if not has_particles or is_too_steady_for_cloud(segment) { @is_in_cloud = false }
+    for at in segment.start..segment.end {
+      gate = stretch[at].gate
+      if has_particles {
+        @add_particles(gate, echoes[at], segment.mean)
+        @dim(gate, segment.mean)
+      } else if has_been_cloud(gate, echoes[at]) {
+        @findings.push(:cloud)
+      } else {
+        @findings.push(clear_or_unseen(points[at], segment.mean))
+      }
+    }
+
+    @clear_level = min(@clear_level, segment.mean.at_most())
+  }
+}
+
+fn Climb.add_particles(edit self, gate: Gate, echo: Echo, mean: Mean) {
+  if @least_backscatter(gate, mean) >= cloud_backscatter or has_been_cloud(gate, echo) {
+    @is_in_cloud = true
+  }
+
+  ratio = max(mean.level() / @clear_level, 1.0)
+  @findings.push(if @is_in_cloud { :cloud } else { :faint_layer(ratio) })
+}
+
+// Lowers the level of clear air by the least that this gate's particles could have dimmed it.
+fn Climb.dim(edit self, gate: Gate, mean: Mean) {
+  depth = least_lidar_ratio * @least_backscatter(gate, mean) * F64(gate_meters)
+  @clear_level *= (-2.0 * depth).exp()
+}
+
+// Returns the least backscatter that the particles in a gate at this level could have.
+fn Climb.least_backscatter(self, gate: Gate, mean: Mean) -> F64 {
+  max(mean.at_least() / @clear_level - 1.0, 0.0) * air.backscatter(gate)
+}
+
+fn level_of(gate: Gate, echo: Echo) -> Mean {
+  clear = air.clear_echo(gate)
+  Mean.of_point(echo.photons / clear, 1.0 / (clear * echo.exposure), echo.noise / clear.powi(2))
+}
+
+// Clear air can't be brighter than the air below it, and can't dim the air above it.
+fn outshines_a_neighbor(segments: [Segment], index: Int) -> Bool {
+  [index - 1, index + 1].any(beside => {
+    segments.get(beside) is some(neighbor) and segments[index].mean.level() > neighbor.mean.level()
+  })
+}
+
+// Even the thinnest cloud dims the echo by a tenth in each gate.
+fn is_too_steady_for_cloud(segment: Segment) -> Bool {
+  is_well_measured = segment.mean.at_least() > 0.8 * segment.mean.level()
+  is_well_measured and segment.end - segment.start >= faint_layer_gates
+}
+
+// Whether some shots saw cloud here, even if they were too few to show in the mean.
+fn has_been_cloud(gate: Gate, echo: Echo) -> Bool {
+  echo.brightest / air.clear_echo(gate) * air.backscatter(gate) >= cloud_backscatter
+}
+
+// Finding no layer only means that the air is clear if the air's own echo came back strongly
+// enough.
+fn clear_or_unseen(point: Mean, air_level: Mean) -> Finding {
+  level = air_level.level()
+  error = (point.variance_at(2.0 * level) / F64(faint_layer_gates)).sqrt()
+
+  // The 3 is for a layer whose echo happens to come out low.
+  if air_level.at_least() > 0.0 and level >= (significance + 3.0) * error {
+    :clear
+  } else {
+    :unseen
+  }
+}
+
+// A cloud's base seldom falls on the edge of a gate, and the gate that it partly fills is dimmer.
+fn mend_cloud_bases(edit findings: [Finding]) {
+  for at in 1..findings.size {
+    if findings[at] is :cloud and findings[at - 1] is :faint_layer(_) { findings[at - 1] = :cloud }
+  }
+}

@@ -1,0 +1,67 @@
+import ./fit { best_fit }
+import ./helpers { observe }
+import ./profile { join }
+
+fn findings_for(sky: Str, shots: u32 = 400) -> List<Finding> {
+  tally = observe(sky, shots)
+  classify(join(tally, best_fit(tally)?.gain))
+}
+
+fn between(findings: [Finding], base: Int, top: Int = 21_000) -> [Finding] {
+  findings[base / gate_meters..top / gate_meters]
+}
+
+fn has_no_layer(findings: [Finding]) -> Bool { findings.all(each => each is :clear | :unseen) }
+fn is_all(findings: [Finding], wanted: Finding) -> Bool { findings.all(each => each == wanted) }
+fn is_faint_layer(findings: [Finding]) -> Bool { findings.all(each => each is :faint_layer(_)) }
+
+test "an empty sky is clear until its echo fades, with no step where the channels meet" {
+  findings = findings_for(each("", "daylight 1"))
+  expect has_no_layer(findings)
+  expect is_all(between(findings, 0, 6000), :clear) and is_all(between(findings, 18_000), :unseen)
+}
+
+test "a run too short to fit the channels makes up no layers" {
+  expect has_no_layer(findings_for("", each(1, 20, 39, 41, 58)))
+}
+
+test "a faint layer is found to the gate" {
+  base = each(0, 1500, 4200)
+  findings = findings_for("ash {base}..{base + 600} depth 0.03")
+  expect is_all(between(findings, 0, base), :clear)
+  expect is_faint_layer(between(findings, base, base + 600))
+  expect has_no_layer(between(findings, base + 600))
+}
+
+test "the top of thick ash is found though it's dimmer than the air below" {
+  findings = findings_for("ash 1200..3000 depth 1.8")
+  expect is_faint_layer(between(findings, 1200, 3000)) and has_no_layer(between(findings, 3000))
+}
+
+test "air above an opaque cloud is unseen, and so is the ash in it" {
+  base = each(0, 310, 1525, 6000)
+  sky = "cloud {base}..{base + 300} depth 12\nash 8000..9000 depth 0.1\ndaylight {each(0, 1)}"
+  findings = findings_for(sky)
+  expect findings[base / gate_meters] == :cloud
+  expect is_all(between(findings, base + 300), :unseen)
+  expect not findings.any(each => each is :faint_layer(_))
+}
+
+test "ash is seen through the gaps in a cloud, however short or long they are" {
+  findings =
+    findings_for("cloud 900..1200 depth 9 shots 200..{each(200, 400)}\nash 3000..3600 depth 0.03")
+  expect findings[30] == :cloud and is_all(between(findings, 1200, 3000), :clear)
+  expect is_faint_layer(between(findings, 3000, 3600))
+}
+
+test "a high cloud in a few shots isn't diluted into a faint layer" {
+  findings = findings_for("cloud 9000..9300 depth 3 shots 200..202")
+  expect findings[300] == :cloud and not findings.any(each => each is :faint_layer(_))
+}
+
+test "ash that touches a thin cloud isn't swallowed by it" {
+  findings = findings_for("ash 3000..6000 depth 0.2\ncloud 4500..4590 depth 0.4")
+  expect is_faint_layer(between(findings, 3000, 4470))
+  expect is_all(between(findings, 4500, 4590), :cloud)
+  expect is_faint_layer(between(findings, 4590, 5940))
+}
