@@ -1,9 +1,10 @@
-// ash-lidar [SKY] [--shots N] [--seed N] [--stalls PERCENT]
+// ash-lidar [SKY] [--shots N] [--seed N] [--stalls PERCENT] [--profile]
 import cli
 import io
 import ./driver
 import ./fit
 import ./hardware { Lidar }
+import ./layers
 import ./profile
 import ./report
 import ./simulator/instrument { Instrument, Percent }
@@ -13,12 +14,14 @@ import ./tally { Tally }
 // The laser numbers its shots in 32 bits.
 type Shots = u32 where it >= 1
 
-// Fires a simulated lidar into the sky that a file or standard input describes.
+// Fires a simulated lidar into the sky that SKY or standard input describes, and reports its
+// layers.
 data Options {
   sky_file: cli.FileOrDash?,
   shots: Shots = 10_000,  // how many shots to fire
   seed: Int = 1,          // chooses the noise
   stalls: Percent = 1,    // how often the computer is slow to empty a buffer
+  profile: Bool,          // print the joined profile as CSV, in place of the report
 }
 
 Options is cli.Cli { sky_file as "SKY", stalls as "--stalls PERCENT" }
@@ -42,8 +45,16 @@ fn main() -> u8 {
     driver.acquire(options.shots, edit tally)
   }
 
-  heights = profile.join(tally, fit.best_fit(tally)?.gain)
-  output = report.profile_csv(heights)
+  best_fit = fit.best_fit(tally)
+  heights = profile.join(tally, best_fit?.gain)
+  output = if options.profile {
+    report.profile_csv(heights)
+  } else {
+    report.run_summary(tally, best_fit, ending)
+      + "\n"
+      + report.layer_table(layers.classify(heights))
+  }
+
   io.write_stdout(output) catch e { return io.report(3, "ash-lidar: output was lost: {e}") }
 
   match ending {

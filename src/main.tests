@@ -13,7 +13,7 @@ fn with_tool(scene: fn()) {
 test "the profile has a row for each gate, from the analog channel and then the counter"
     with scenarios {
   with_tool(() => {
-    rows = run_command("clear --shots 100").stdout
+    rows = run_command("clear --shots 100 --profile").stdout
     lines = rows.lines()
     expect lines.size == 701
     expect lines[1].starts_with("0,analog,9") and lines[700].starts_with("20970,counter,0.")
@@ -22,9 +22,9 @@ test "the profile has a row for each gate, from the analog channel and then the 
 
 test "a seed repeats a run" with scenarios {
   with_tool(() => {
-    first = run_command("clear --shots 70 --seed 5")
-    expect first == run_command("--shots 70 --seed 5", input: "")
-    expect first != run_command("clear --shots 70 --seed 6")
+    first = run_command("clear --profile --shots 70 --seed 5")
+    expect first == run_command("--profile --shots 70 --seed 5", input: "")
+    expect first != run_command("clear --profile --shots 70 --seed 6")
   })
 }
 
@@ -41,5 +41,24 @@ test "each failure has its exit code" with scenarios {
     for options in ["--shots 0", "--shots 4294967296", "--stalls 101"] {
       expect run_command("clear {options}").exit_code == 2
     }
+  })
+}
+
+test "the report accounts for the shots, and ends at an opaque cloud" with scenarios {
+  with_tool(() => {
+    text = run_command(
+      "--shots 200",
+      input: "ash 900..1200 depth 0.05\ncloud 3000..3060 depth 30",
+    ).stdout
+    expect text.starts_with("Shots: 200 fired, ")
+    expect text.contains("3,030  and up    9,940  and up  unseen, above cloud\n")
+    expect text.contains("900   1,200    2,950   3,940  faint layer, 3.")
+  })
+}
+
+test "a run that's stopped still has a report" with scenarios {
+  with_tool(() => {
+    text = run_command("fog").stdout
+    expect text.contains("Stopped early") and text.ends_with("cloud, top not seen\n")
   })
 }

@@ -1,7 +1,89 @@
 // Writes the results as text.
+import unicode
 import ./air
-import ./hardware { base_of }
+import ./bands { Band, Kind, group }
+import ./driver { Ending }
+import ./fit { Fit }
+import ./hardware { Filter, base_of, gate_meters }
+import ./layers { Finding }
 import ./profile { Height }
+import ./tally { Tally }
+
+// The gates above this are only recorded so that a layer near it has something to be compared with.
+const reported_gates = 18_000 / gate_meters
+
+pub fn run_summary(tally: Tally, fit: Fit?, ending: Ending) -> Text {
+  var text =
+    "Shots: {Int(tally.fired).with_commas()} fired, {tally.accepted().with_commas()} accepted, "
+  text.add("{Int(tally.rejected).with_commas()} rejected as the filter moved, ")
+  text.add("{Int(tally.lost).with_commas()} lost to full buffers\n")
+  for filter in Filter.all {
+    shots = Int(tally.through(filter).shots)
+    if shots > 0 { text.add("  {shots.with_commas()} with {filter.label}\n") }
+  }
+
+  if ending == :stopped_for_safety {
+    text.add("Stopped early: the detector was overwhelmed behind the darkest filter\n")
+  }
+
+  text + "Fit: {describe_fit(fit)}\n"
+}
+
+fn describe_fit(best: Fit?) -> Text {
+  fit = best else return "none, as too little of the echo was sound in both channels"
+  heights = fit.gates.size.with_noun("height", "heights")
+  "{fit.gain.to_fixed(3)} analog codes per photon, from {heights} with {fit.filter.label}"
+}
+
+// Lists the sky from the top down, as it would be drawn.
+pub fn layer_table(findings: [Finding]) -> Text {
+  // One more finding stands for everything that's out of range.
+  reported = findings[..reported_gates] + [Finding.unseen]
+  bands = group(reported)
+  var rows: List<List<Text>> = [["Base m", "Top m", "Base ft", "Top ft", "Finding"]]
+  for at, band in reverse bands {
+    is_topmost = at == bands.size - 1
+    remark = remark_on(band, reported, below: bands.get(at - 1), above: bands.get(at + 1))
+    rows.push([
+      meters(band.start),
+      if is_topmost { "and up" } else { meters(band.end) },
+      feet(band.start),
+      if is_topmost { "and up" } else { feet(band.end) },
+      band.kind.label + remark,
+    ])
+  }
+
+  unicode.format_table(rows, [:right, :right, :right, :right])
+}
+
+fn remark_on(band: Band, findings: [Finding], below: Band?, above: Band?) -> Text {
+  top = if above?.kind == Kind.unseen { ", top not seen" } else { "" }
+  match band.kind {
+    :clear => ""
+    :cloud => top
+    :faint_layer =>
+      ", {peak_ratio(findings[band.start..band.end]).to_fixed(1)} times the air's echo{top}"
+    :unseen if band.start == reported_gates => ", out of range"
+    :unseen if below?.kind == Kind.cloud => ", above cloud"
+    :unseen => ", no usable echo"
+  }
+}
+
+fn peak_ratio(findings: [Finding]) -> F64 {
+  var peak = 1.0
+  for finding in findings {
+    if finding is :faint_layer(ratio) { peak = max(peak, ratio) }
+  }
+
+  peak
+}
+
+fn meters(gates: Int) -> Text { (gates * gate_meters).with_commas() }
+
+// Rounds to 10 feet, which is 3,048 mm.
+fn feet(gates: Int) -> Text {
+  ((gates * gate_meters * 1000 + 1524) / 3048 * 10).with_commas()
+}
 
 pub fn profile_csv(heights: [Height]) -> Text {
   var csv = "base_m,source,photons,standard_error,ratio_to_clear_air\n"

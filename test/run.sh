@@ -20,6 +20,9 @@ expect_text() {
 
 echo 'ash 4200..4800 depth 0.02' > sky
 expect_exit 0 "$PROGRAM" sky
+expect_text out '4,200   4,800   13,780  15,750  faint layer'
+
+expect_exit 0 "$PROGRAM" sky --profile
 expect_text out '4200,counter,'
 
 expect_exit 2 "$PROGRAM" missing

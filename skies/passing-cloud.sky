@@ -1,0 +1,3 @@
+# A low cloud drifts over the airfield for a third of the run.
+ash 4200..4800 depth 0.02
+cloud 600..900 depth 9 shots 3000..6000

@@ -1,0 +1,54 @@
+// Groups neighboring heights that have the same kind of finding.
+import ./layers { Finding }
+
+pub table Kind | label: Str {
+  clear        | "clear"
+  faint_layer  | "faint layer"
+  cloud        | "cloud"
+  unseen       | "unseen"
+}
+
+fn kind_of(finding: Finding) -> Kind {
+  match finding {
+    :clear => :clear
+    :faint_layer(_) => :faint_layer
+    :cloud => :cloud
+    :unseen => :unseen
+  }
+}
+
+// The findings from `start` up to `end`, which isn't included.
+pub data Band { start: Int, end: Int, kind: Kind }
+
+spec fn is_faithful(band: Band, findings: [Finding]) -> Bool {
+  0 <= band.start < band.end <= findings.size
+    and every at in band.start..band.end { kind_of(findings[at]) == band.kind }
+}
+
+// The bands go from the ground to `end`, with no gap or overlap.
+spec fn covers(bands: [Band], end: Int) -> Bool {
+  (bands.last()?.end else 0) == end and every at, band in bands {
+    band.start == if at == 0 { 0 } else { bands[at - 1].end }
+  }
+}
+
+pub fn group(findings: [Finding]) -> List<Band> {
+  // No height is left out, and none is put in a band of another kind.
+  claim covers(result, findings.size)
+  claim every band in result { is_faithful(band, findings) }
+
+  var bands = List<Band>()
+  for at, finding in findings {
+    invariant covers(bands, at)
+    invariant every band in bands { is_faithful(band, findings) }
+
+    kind = kind_of(finding)
+    if bands.last()?.kind == kind {
+      bands[bands.size - 1].end = at + 1
+    } else {
+      bands.push(Band { start: at, end: at + 1, kind })
+    }
+  }
+
+  bands
+}

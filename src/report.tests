@@ -1,0 +1,31 @@
+fn findings_of(runs: [(Int, Finding)]) -> List<Finding> {
+  runs.flat_map(((gates, finding)) => List.filled(gates, finding))
+}
+
+test "each kind of band has its row" {
+  findings = findings_of([
+    (2, :unseen),
+    (98, :clear),
+    (5, :faint_layer(2.54)),
+    (5, :faint_layer(1.5)),
+    (10, :cloud),
+    (580, :unseen),
+  ])
+
+  expect layer_table(findings).lines() == [
+    "Base m   Top m  Base ft  Top ft  Finding",
+    " 3,600  and up   11,810  and up  unseen, above cloud",
+    " 3,300   3,600   10,830  11,810  cloud, top not seen",
+    " 3,000   3,300    9,840  10,830  faint layer, 2.5 times the air's echo",
+    "    60   3,000      200   9,840  clear",
+    "     0      60        0     200  unseen, no usable echo",
+  ]
+}
+
+test "a layer that goes out of range has no known top" {
+  expect layer_table(findings_of([(590, :clear), (110, :faint_layer(3.0))])).lines()[1..] == [
+    "18,000  and up   59,060  and up  unseen, out of range",
+    "17,700  18,000   58,070  59,060  faint layer, 3.0 times the air's echo, top not seen",
+    "     0  17,700        0  58,070  clear",
+  ]
+}
