@@ -71,13 +71,17 @@ fn Climb.through_measured(edit self, stretch: [Height]) {
     if not has_particles or is_too_steady_for_cloud(segment) { @is_in_cloud = false }
     for at in segment.start..segment.end {
       gate = stretch[at].gate
-      if has_particles {
+      is_seen = is_sensitive(points[at], segment.mean)
+
+      // A layer can outshine noise that hides the air. But a segment can also run on into noise, so
+      // there it only counts as far up as there's still an echo.
+      if has_particles and (is_seen or Mean.of_all(points[at..segment.end]).at_least() > 0.0) {
         @add_particles(gate, echoes[at], segment.mean)
         @dim(gate, segment.mean)
       } else if has_been_cloud(gate, echoes[at]) {
         @findings.push(:cloud)
       } else {
-        @findings.push(clear_or_unseen(points[at], segment.mean))
+        @findings.push(if is_seen { :clear } else { :unseen })
       }
     }
 
@@ -128,18 +132,13 @@ fn has_been_cloud(gate: Gate, echo: Echo) -> Bool {
   echo.brightest / air.clear_echo(gate) * air.backscatter(gate) >= cloud_backscatter
 }
 
-// Finding no layer only means that the air is clear if the air's own echo came back strongly
-// enough.
-fn clear_or_unseen(point: Mean, air_level: Mean) -> Finding {
-  level = air_level.level()
+// Whether the echo is strong enough at this point that a faint layer would have shown in it.
+fn is_sensitive(point: Mean, around: Mean) -> Bool {
+  level = around.level()
   error = (point.variance_at(2.0 * level) / F64(faint_layer_gates)).sqrt()
 
   // The 3 is for a layer whose echo happens to come out low.
-  if air_level.at_least() > 0.0 and level >= (significance + 3.0) * error {
-    :clear
-  } else {
-    :unseen
-  }
+  around.at_least() > 0.0 and level >= (significance + 3.0) * error
 }
 
 // A cloud's base seldom falls on the edge of a gate, and the gate that it partly fills is dimmer.

@@ -65,3 +65,8 @@ test "ash that touches a thin cloud isn't swallowed by it" {
   expect is_all(between(findings, 4500, 4590), :cloud)
   expect is_faint_layer(between(findings, 4590, 5940))
 }
+
+test "a layer that fades into noise isn't reported up to the top of the range" {
+  findings = findings_for("ash 886..4153 depth 0.625", 22)
+  expect is_faint_layer(between(findings, 960, 1500)) and is_all(between(findings, 4170), :unseen)
+}

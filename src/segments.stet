@@ -26,6 +26,12 @@ pub fn Mean.of_point(value: F64, shot_noise: F64, other_noise: F64) -> Mean {
   }
 }
 
+pub fn Mean.of_all(points: [Mean]) -> Mean {
+  var mean = no_points
+  for point in points { mean = mean.plus(point) }
+  mean
+}
+
 pub fn Mean.level(self) -> F64 { @total / @weight }
 
 // Returns the variance that the mean would have if its true level were this.
