@@ -68,7 +68,7 @@ fn Climb.through_measured(edit self, stretch: [Height]) {
     has_particles = outshines_a_neighbor(segments, index)
       or segment.mean.at_least() > @clear_level * (1.0 + tolerance)
 
-    if not has_particles or is_too_steady_for_cloud(segment) { @is_in_cloud = false }
+    if not has_particles or is_too_steady_for_cloud(segments, index) { @is_in_cloud = false }
     for at in segment.start..segment.end {
       gate = stretch[at].gate
       is_seen = is_sensitive(points[at], segment.mean)
@@ -121,10 +121,30 @@ fn outshines_a_neighbor(segments: [Segment], index: Int) -> Bool {
   })
 }
 
-// Even the thinnest cloud dims the echo by a tenth in each gate.
-fn is_too_steady_for_cloud(segment: Segment) -> Bool {
-  is_well_measured = segment.mean.at_least() > 0.8 * segment.mean.level()
-  is_well_measured and segment.end - segment.start >= faint_layer_gates
+// Even the thinnest cloud dims its own echo by a tenth in each gate. An echo that holds up better
+// than that, within this segment or from it to the next, is from something else.
+fn is_too_steady_for_cloud(segments: [Segment], index: Int) -> Bool {
+  segment = segments[index]
+  level = segment.mean.level()
+  if segment.mean.at_least() < 0.7 * level { return false }  // It's too noisy to tell.
+  if segment.end - segment.start >= faint_layer_gates { return true }
+  next = segments.get(index + 1) else return false
+
+  // A passing cloud's echo sits on top of the air's that was seen through the gaps.
+  air_level = level_after_fall(segments[index + 1..])
+  gates_apart = F64(next.end - segment.start) / 2.0
+  next.mean.level() - air_level > (level - air_level).abs() * F64(0.93).pow(gates_apart)
+}
+
+// Returns the level at which these segments first stop getting dimmer.
+fn level_after_fall(segments: [Segment]) -> F64 {
+  var level = segments[0].mean.level()
+  for segment in segments[1..] {
+    if segment.mean.level() > level { break }
+    level = segment.mean.level()
+  }
+
+  level
 }
 
 // Whether some shots saw cloud here, even if they were too few to show in the mean.

@@ -70,3 +70,9 @@ test "a layer that fades into noise isn't reported up to the top of the range" {
   findings = findings_for("ash 886..4153 depth 0.625", 22)
   expect is_faint_layer(between(findings, 960, 1500)) and is_all(between(findings, 4170), :unseen)
 }
+
+test "nor is ash that's dense enough to dim itself" {
+  findings = findings_for("ash 30..1080 depth 0.5\ncloud 120..210 depth 0.3")
+  expect is_all(between(findings, 120, 210), :cloud)
+  expect is_faint_layer(between(findings, 210, 1080))
+}
