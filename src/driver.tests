@@ -31,8 +31,12 @@ test "however the computer stalls, each buffer that's filled is recorded once" {
 }
 
 test "a cloud that's there from the start never overwhelms the detector" {
-  (tally, _) = run("cloud 900..1200 depth 4", 100)
-  expect tally.shots_by_filter() == [0, 0, 81, 16]
+  // The thicker cloud is so near the threshold that noise decides when the darkest filter comes
+  // out.
+  depth = each(3, 4)
+  (tally, _) = run("cloud 900..1200 depth {depth}", 100)
+  dark_shots = if depth == 3 { 16 } else { tally.through(:dark).shots }
+  expect tally.shots_by_filter() == [0, 0, 97 - dark_shots, dark_shots]
   expect tally.by_filter.all(sums => not sums.peak_analog.has(analog_full_scale))
 }
 

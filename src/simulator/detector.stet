@@ -5,6 +5,7 @@ import /src/hardware {
   Frame, analog_baseline, analog_full_scale, analog_noise, analog_ripple, dead_times_per_gate,
   gate_count,
 }
+import ./exponential
 import ./optics { Light }
 
 // The analog channel's codes per photon. The analysis isn't told this.
@@ -41,7 +42,7 @@ fn Detector.count_photons(
 ) {
   // The wait for the next photon is kept as an amount of light, and not as a time. So it carries
   // over from gate to gate, and a gate with no photon needs no random number.
-  var wait = @draw_wait(), blind_until = 0.0
+  var wait = exponential.draw(edit @rng), blind_until = 0.0
   for gate in 0..gate_count {
     rate = light[gate] * transmission
     interval = 1.0 / rate
@@ -49,7 +50,7 @@ fn Detector.count_photons(
     while wait < rate * (1.0 - blind_until) {
       blind_until += wait * interval + dead_time
       count += 1
-      wait = @draw_wait()
+      wait = exponential.draw(edit @rng)
     }
 
     wait -= rate * max(1.0 - blind_until, 0.0)
@@ -59,8 +60,6 @@ fn Detector.count_photons(
     missed[gate] = F32(rate * blind)
   }
 }
-
-inline fn Detector.draw_wait(edit self) -> F64 { -(1.0 - @rng.float()).ln() }
 
 // The analog channel sees the counted photons and the missed ones. The missed ones' shot noise is
 // drawn together with the electronic noise.
