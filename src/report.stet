@@ -61,21 +61,21 @@ fn remark_on(band: Band, findings: [Finding], below: Band?, above: Band?) -> Tex
   match band.kind {
     :clear => ""
     :cloud => top
-    :faint_layer =>
-      ", {peak_ratio(findings[band.start..band.end]).to_fixed(1)} times the air's echo{top}"
+    :faint_layer => strength(findings[band.start..band.end]) + top
     :unseen if band.start == reported_gates => ", out of range"
     :unseen if below?.kind == Kind.cloud => ", above cloud"
     :unseen => ", no usable echo"
   }
 }
 
-fn peak_ratio(findings: [Finding]) -> F64 {
+// The ratio is a low estimate. Above another layer it can come out as 1, which would say nothing.
+fn strength(findings: [Finding]) -> Text {
   var peak = 1.0
   for finding in findings {
     if finding is :faint_layer(ratio) { peak = max(peak, ratio) }
   }
 
-  peak
+  if peak < 1.05 { "" } else { ", {peak.to_fixed(1)} times the air's echo" }
 }
 
 fn meters(gates: Int) -> Text { (gates * gate_meters).with_commas() }

@@ -29,3 +29,8 @@ test "a layer that goes out of range has no known top" {
     "     0  17,700        0  58,070  clear",
   ]
 }
+
+test "a strength that isn't known is left out" {
+  expect layer_table(findings_of([(10, :faint_layer(1.0)), (690, :clear)]))
+    .ends_with("faint layer\n")
+}
