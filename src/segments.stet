@@ -72,6 +72,11 @@ pub fn find_segments(points: [Mean]) -> List<Segment> {
   var segments = List<Segment>()
   split(points, 0, edit segments)
   merge_alike(edit segments)
+  for at in 1..segments.size {
+    settle_edge(points, edit segments[at - 1], edit segments[at])
+  }
+
+  merge_alike(edit segments)
   segments
 }
 
@@ -99,6 +104,20 @@ fn split(points: [Mean], offset: Int, edit segments: List<Segment>) {
     split(points[end..], offset + end, edit segments)
   } else {
     segments.push(Segment { start: offset, end: offset + points.size, mean: from[0] })
+  }
+}
+
+// Moves an edge to where it best parts its two segments. It was first placed by a cut that had the
+// whole series on one side, and that can miss by a point or two.
+fn settle_edge(points: [Mean], edit lower: Segment, edit upper: Segment) {
+  common_level = lower.mean.plus(upper.mean).level()
+  for edge in lower.start + 1..upper.end {
+    below = Mean.of_all(points[lower.start..edge])
+    above = Mean.of_all(points[edge..upper.end])
+    if contrast(below, above, common_level) > contrast(lower.mean, upper.mean, common_level) {
+      lower = Segment { ..lower, end: edge, mean: below }
+      upper = Segment { ..upper, start: edge, mean: above }
+    }
   }
 }
 
