@@ -4,7 +4,7 @@
 // the fraction of the light that gets there and back. So it's 1 at the ground, it never rises, and
 // it only falls across a layer.
 import ./air
-import ./hardware { Gate, gate_meters }
+import ./hardware { Gate, background_gates, gate_meters }
 import ./profile { Echo, Height }
 import ./segments { Mean, Segment, find_segments, significance, tolerance }
 
@@ -111,7 +111,11 @@ fn Climb.least_backscatter(self, gate: Gate, mean: Mean) -> F64 {
 
 fn level_of(gate: Gate, echo: Echo) -> Mean {
   clear = air.clear_echo(gate)
-  Mean.of_point(echo.photons / clear, 1.0 / (clear * echo.exposure), echo.noise / clear.powi(2))
+  noise = echo.noise / clear.powi(2)
+
+  // The same estimate of the skylight was taken off every gate, so its error doesn't average away.
+  skylight_error = (noise / F64(background_gates)).sqrt()
+  Mean.of_point(echo.photons / clear, 1.0 / (clear * echo.exposure), noise, skylight_error)
 }
 
 // Clear air can't be brighter than the air below it, and can't dim the air above it.

@@ -2,8 +2,8 @@ import ./fit { best_fit }
 import ./helpers { observe }
 import ./profile { join }
 
-fn findings_for(sky: Str, shots: u32 = 400) -> List<Finding> {
-  tally = observe(sky, shots)
+fn findings_for(sky: Str, shots: u32 = 400, seed: Int = 1) -> List<Finding> {
+  tally = observe(sky, shots, seed)
   classify(join(tally, best_fit(tally)?.gain))
 }
 
@@ -75,4 +75,8 @@ test "nor is ash that's dense enough to dim itself" {
   findings = findings_for("ash 30..1080 depth 0.5\ncloud 120..210 depth 0.3")
   expect is_all(between(findings, 120, 210), :cloud)
   expect is_faint_layer(between(findings, 210, 1080))
+}
+
+test "an unlucky estimate of the skylight doesn't make a layer" {
+  expect has_no_layer(findings_for("daylight 1", 69, seed: 3952))
 }

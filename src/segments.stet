@@ -12,17 +12,24 @@ pub const significance = 6.0
 pub const tolerance = 0.05
 
 // A weighted mean of some points, and what's needed to work out its variance.
-pub type Mean { weight: F64, total: F64, shot_noise: F64, other_noise: F64 }
+pub type Mean { weight: F64, total: F64, shot_noise: F64, other_noise: F64, shared_error: F64 }
 
 // One point, whose variance is `shot_noise` times its true value, plus `other_noise`. The weight
 // doesn't depend on the value, because that would favor the points that happened to come out low.
-pub fn Mean.of_point(value: F64, shot_noise: F64, other_noise: F64) -> Mean {
+// `shared_error` is a further standard error that moves every point the same way.
+pub fn Mean.of_point(
+  value: F64,
+  shot_noise: F64,
+  other_noise: F64,
+  shared_error: F64 = 0.0,
+) -> Mean {
   weight = 1.0 / (shot_noise + other_noise)
   Mean {
     weight,
     total: weight * value,
     shot_noise: weight * weight * shot_noise,
     other_noise: weight * weight * other_noise,
+    shared_error: weight * shared_error,
   }
 }
 
@@ -36,7 +43,8 @@ pub fn Mean.level(self) -> F64 { @total / @weight }
 
 // Returns the variance that the mean would have if its true level were this.
 pub fn Mean.variance_at(self, level: F64) -> F64 {
-  (max(level, 0.0) * @shot_noise + @other_noise) / (@weight * @weight)
+  (max(level, 0.0) * @shot_noise + @other_noise + @shared_error * @shared_error)
+    / (@weight * @weight)
 }
 
 pub fn Mean.at_least(self) -> F64 { @level() - @margin() }
@@ -49,10 +57,17 @@ fn Mean.plus(self, other: Mean) -> Mean {
     total: @total + other.total,
     shot_noise: @shot_noise + other.shot_noise,
     other_noise: @other_noise + other.other_noise,
+    shared_error: @shared_error + other.shared_error,
   }
 }
 
-const no_points = Mean { weight: 0.0, total: 0.0, shot_noise: 0.0, other_noise: 0.0 }
+const no_points = Mean {
+  weight: 0.0,
+  total: 0.0,
+  shot_noise: 0.0,
+  other_noise: 0.0,
+  shared_error: 0.0,
+}
 
 // Returns the square of how many standard errors apart two means are. Neither is taken to be
 // quieter than it would be at their common level, or a few gates with no photons would look
