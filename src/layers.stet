@@ -69,19 +69,16 @@ fn Climb.through_measured(edit self, stretch: [Height]) {
       or segment.mean.at_least() > @clear_level * (1.0 + tolerance)
 
     if not has_particles or is_too_steady_for_cloud(segments, index) { @is_in_cloud = false }
+    layer_end = if has_particles { end_of_echo(segment, points) } else { segment.start }
     for at in segment.start..segment.end {
       gate = stretch[at].gate
-      is_seen = is_sensitive(points[at], segment.mean)
-
-      // A layer can outshine noise that hides the air. But a segment can also run on into noise, so
-      // there it only counts as far up as there's still an echo.
-      if has_particles and (is_seen or Mean.of_all(points[at..segment.end]).at_least() > 0.0) {
+      if at < layer_end {
         @add_particles(gate, echoes[at], segment.mean)
         @dim(gate, segment.mean)
       } else if has_been_cloud(gate, echoes[at]) {
         @findings.push(:cloud)
       } else {
-        @findings.push(if is_seen { :clear } else { :unseen })
+        @findings.push(if is_sensitive(points[at], segment.mean) { :clear } else { :unseen })
       }
     }
 
@@ -154,6 +151,17 @@ fn level_after_fall(segments: [Segment]) -> F64 {
 // Whether some shots saw cloud here, even if they were too few to show in the mean.
 fn has_been_cloud(gate: Gate, echo: Echo) -> Bool {
   echo.brightest / air.clear_echo(gate) * air.backscatter(gate) >= cloud_backscatter
+}
+
+// A layer can outshine noise that hides the air. But a segment can also run on into noise, so there
+// it only counts as far up as there's still an echo.
+fn end_of_echo(segment: Segment, points: [Mean]) -> Int {
+  for at in segment.start..segment.end {
+    if is_sensitive(points[at], segment.mean) { continue }
+    if Mean.of_all(points[at..segment.end]).at_least() <= 0.0 { return at }
+  }
+
+  segment.end
 }
 
 // Whether the echo is strong enough at this point that a faint layer would have shown in it.

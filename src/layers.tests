@@ -80,3 +80,9 @@ test "nor is ash that's dense enough to dim itself" {
 test "an unlucky estimate of the skylight doesn't make a layer" {
   expect has_no_layer(findings_for("daylight 1", 69, seed: 3952))
 }
+
+test "a layer that fades into noise doesn't break into pieces" {
+  findings = findings_for("daylight 1\nash 9000..11000 depth 0.06", 100, seed: 65)
+  runs = findings.chunks_by(each => each is :faint_layer(_))
+  expect runs.filter(run => is_faint_layer(run)).size == 1
+}
