@@ -13,3 +13,16 @@
 5. Once a shot has overwhelmed the detector, no more are asked for until the darkest filter is on its way or the laser is stopped.
 6. Layers are reported at their true heights, and an empty sky has none.
 7. A long run takes no more memory than a short one.
+
+## Other rules
+- Heights are above the instrument, in steps of 30 m. The report goes to 18 km, and the profile to 21 km.
+- A run begins behind the darkest filter. A filter comes out after 16 shots in a row that would fit three quarters of the analog scale without it, so a clear sky is first seen unfiltered at about shot 58.
+- The wheel takes three shots to move, and those shots are rejected.
+- A shot that clips is still accepted. Its clipped heights are taken from the darker filters, and are reported as cloud if none of those measured them.
+- The counter is saturated at 30 counts in a gate, and the analog channel at code 4,095.
+- The fit uses heights with at least 3 photons a shot, and needs 10,000 photons through one filter. Without a fit, no height is taken from the analog channel.
+- Each filter's shots count in the profile for the light that they gathered, so it mostly shows the sky as the lightest filter saw it.
+- A layer has to stand out by six standard errors and by 5%. It's called cloud from a backscatter of 0.1 per km and steradian.
+- A layer's strength is a low estimate of its peak, and is left out if that's under 1.05.
+- Layers in a sky may overlap, and then they add up. An optical depth is at most 1,000.
+- A run has from 1 to 4,294,967,295 shots, which is what the laser's counter holds.
