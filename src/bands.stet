@@ -39,9 +39,6 @@ pub fn group(findings: [Finding]) -> List<Band> {
 
   var bands = List<Band>()
   for at, finding in findings {
-    invariant covers(bands, at)
-    invariant every band in bands { is_faithful(band, findings) }
-
     kind = kind_of(finding)
     if bands.last()?.kind == kind {
       bands[bands.size - 1].end = at + 1

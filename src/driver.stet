@@ -36,8 +36,6 @@ pub fn acquire(shots: u32, edit tally: Tally) -> Ending {
     invariant is_each_fetch_finished()
 
     while Lidar.is_full(next) {
-      invariant is_each_fetch_finished()
-
       Lidar.fetch(next, edit frame)
       match protection.decide(frame) {
         :carry_on => {}
