@@ -1,5 +1,4 @@
 // Simulates the photomultiplier, and the analog converter and photon counter that both watch it.
-import arrays
 import random
 import /src/hardware {
   Frame, analog_baseline, analog_full_scale, analog_noise, analog_ripple, dead_times_per_gate,
@@ -15,9 +14,16 @@ pub const true_gain = 1.7
 const dead_time = 1.0 / F64(dead_times_per_gate)
 
 // What the analog channel reads in the dark.
-const dark_codes: [F32; gate_count] = arrays.filled_by(gate => {
-  F32(F64(analog_baseline) + analog_ripple * (F64(gate) / 11.0).sin())
-})
+const dark_codes: [F32; gate_count] = make_dark_codes()
+
+fn make_dark_codes() -> [F32; gate_count] {
+  var codes = [F32(0); gate_count]
+  for gate in 0..gate_count {
+    codes[gate] = F32(F64(analog_baseline) + analog_ripple * (F64(gate) / 11.0).sin())
+  }
+
+  codes
+}
 
 pub type Detector { rng: random.Rng }
 
