@@ -62,3 +62,11 @@ test "a run that's stopped still has a report" with scenarios {
     expect text.contains("Stopped early") and text.ends_with("cloud, top not seen\n")
   })
 }
+
+test "thin ash inside a plume isn't reported as a clear slot" with scenarios {
+  with_tool(() => {
+    plume = "ash 5200..5800 depth 0.5\nash 5800..7000 depth 0.045\nash 7000..7500 depth 0.3"
+    text = run_command("--shots 400", input: plume).stdout
+    expect text.contains("5,820   6,990   19,090  22,930  unseen, in a layer's shadow\n")
+  })
+}

@@ -1,0 +1,3 @@
+ash 5200..5800 depth 0.5
+ash 5800..7000 depth 0.045
+ash 7000..7500 depth 0.3
