@@ -1,41 +1,13 @@
 #!/usr/bin/env python3
 """Runs the built program on random skies, and holds each report against the sky that it came from."""
-import math
-import os
-import random
-import re
-import subprocess
-
-GATE = 30
-
-
-def observe(sky, seed, stalls):
-    """Returns the report's bands from the ground up, as (base, top, kind)."""
-    command = [os.environ["PROGRAM"], "--shots", "3000", "--seed", str(seed), "--stalls", str(stalls)]
-    run = subprocess.run(command, input=sky, text=True, capture_output=True)
-    assert run.returncode == (1 if "Stopped early" in run.stdout else 0), run.stderr
-    summary, table = run.stdout.replace(",", "").replace("and up", "inf").split("Finding\n")
-
-    fired, accepted, rejected, lost = map(int, re.findall(r"\d+", summary.splitlines()[0]))
-    assert fired == accepted + rejected + lost and (fired == 3000 or run.returncode == 1)
-    assert accepted == sum(map(int, re.findall(r"^  (\d+) with", summary, re.M)))
-
-    rows = [line.split() for line in reversed(table.splitlines())]
-    bands = [(float(row[0]), float(row[1]), row[4]) for row in rows]
-    assert [base for base, _, _ in bands] + [math.inf] == [0] + [top for _, top, _ in bands]
-    return bands
-
-
-def layers(bands):
-    return [band for band in bands if band[2] in ("faint", "cloud")]
+from observing import GATE, air_backscatter, layers, try_rule
 
 
 def faint_ash(rng, lowest):
     """Returns a layer whose echo is three to six times the air's."""
     base = rng.randint(lowest, 9000)
     top = base + rng.randint(150, 1000)
-    air_backscatter = 1.5e-6 * math.exp(-base / 8000)
-    depth = rng.uniform(2, 5) * air_backscatter * 50 * (top - base)
+    depth = rng.uniform(2, 5) * air_backscatter(base) * 50 * (top - base)
     return f"ash {base}..{top} depth {depth}\n", base, top
 
 
@@ -71,23 +43,6 @@ def ash_is_found_past_a_passing_cloud(rng, look):
     cloud, found = layers(look(f"cloud {cloud_base}..{cloud_base + 300} depth 9 shots {shots}\n{ash}"))
     assert cloud[2] == "cloud" and abs(cloud[0] - cloud_base) <= GATE
     assert is_at(found, base, top)
-
-
-def try_rule(rule, seed):
-    rng = random.Random(seed)
-    seen = []
-
-    def look(sky):
-        sky += f"daylight {rng.choice([0, 0.1, 1])}\n"
-        seen.append(sky)
-        seen.append(observe(sky, seed, stalls=rng.choice([0, 1, 30])))
-        return seen[-1]
-
-    try:
-        rule(rng, look)
-    except (AssertionError, ValueError):
-        print(f"{rule.__name__} failed with seed {seed}: {seen}")
-        raise
 
 
 for seed in range(40):

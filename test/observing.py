@@ -1,0 +1,50 @@
+"""Runs the built program for the scripts that draw random skies."""
+import math
+import os
+import random
+import re
+import subprocess
+
+GATE = 30
+
+
+def observe(sky, seed, shots, stalls):
+    """Returns the report's bands from the ground up, as (base, top, kind)."""
+    command = [os.environ["PROGRAM"], "--shots", str(shots), "--seed", str(seed), "--stalls", str(stalls)]
+    run = subprocess.run(command, input=sky, text=True, capture_output=True)
+    assert run.returncode == (1 if "Stopped early" in run.stdout else 0), run.stderr
+    summary, table = run.stdout.replace(",", "").replace("and up", "inf").split("Finding\n")
+
+    fired, accepted, rejected, lost = map(int, re.findall(r"\d+", summary.splitlines()[0]))
+    assert fired == accepted + rejected + lost and (fired == shots or run.returncode == 1)
+    assert accepted == sum(map(int, re.findall(r"^  (\d+) with", summary, re.M)))
+
+    rows = [line.split() for line in reversed(table.splitlines())]
+    bands = [(float(row[0]), float(row[1]), row[4]) for row in rows]
+    assert [base for base, _, _ in bands] + [math.inf] == [0] + [top for _, top, _ in bands]
+    return bands
+
+
+def layers(bands):
+    return [band for band in bands if band[2] in ("faint", "cloud")]
+
+
+def air_backscatter(height):
+    return 1.5e-6 * math.exp(-height / 8000)
+
+
+def try_rule(rule, seed):
+    rng = random.Random(seed)
+    seen = []
+
+    def look(sky, shots=3000):
+        sky += f"daylight {rng.choice([0, 0.1, 1])}\n"
+        seen.append(sky)
+        seen.append(observe(sky, seed, shots, stalls=rng.choice([0, 1, 30])))
+        return seen[-1]
+
+    try:
+        rule(rng, look)
+    except (AssertionError, ValueError):
+        print(f"{rule.__name__} failed with seed {seed}: {seen}")
+        raise
