@@ -23,6 +23,7 @@
 - The fit uses heights with at least 3 photons a shot, and needs 10,000 photons through one filter. Without a fit, no height is taken from the analog channel.
 - Each filter's shots count in the profile for the light that they gathered, so it mostly shows the sky as the lightest filter saw it.
 - A layer has to stand out by six standard errors and by 5%. It's called cloud from a backscatter of 0.1 per km and steradian.
+- A layer between 18 and 21 km has no row in the report, but counts as a layer above a band that may be in shadow.
 - A layer's strength is a low estimate of its peak, and is left out if that's under 1.05.
 - Layers in a sky may overlap, and then they add up. An optical depth is at most 1,000.
 - A run has from 1 to 4,294,967,295 shots, which is what the laser's counter holds.

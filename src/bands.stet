@@ -6,6 +6,7 @@ pub table Kind | label: Str {
   faint_layer  | "faint layer"
   cloud        | "cloud"
   unseen       | "unseen"
+  shadowed     | "unseen"
 }
 
 fn kind_of(finding: Finding) -> Kind {
@@ -14,6 +15,7 @@ fn kind_of(finding: Finding) -> Kind {
     :faint_layer(_) => :faint_layer
     :cloud => :cloud
     :unseen => :unseen
+    :shadowed => :shadowed
   }
 }
 

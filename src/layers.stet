@@ -22,6 +22,7 @@ pub type Finding =
   | faint_layer(F64)  // its echo is at least this multiple of clear air's
   | cloud
   | unseen
+  | shadowed  // it looks clear, but shadows.stet found that it could be thin ash
 
 // Returns a finding for each height.
 pub fn classify(heights: [Height]) -> List<Finding> {
@@ -106,7 +107,7 @@ fn Climb.least_backscatter(self, gate: Gate, mean: Mean) -> F64 {
   max(mean.at_least() / @clear_level - 1.0, 0.0) * air.backscatter(gate)
 }
 
-fn level_of(gate: Gate, echo: Echo) -> Mean {
+pub fn level_of(gate: Gate, echo: Echo) -> Mean {
   clear = air.clear_echo(gate)
   noise = echo.noise / clear.powi(2)
 

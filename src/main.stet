@@ -7,6 +7,7 @@ import ./hardware { Lidar }
 import ./layers
 import ./profile
 import ./report
+import ./shadows
 import ./simulator/instrument { Instrument, Percent }
 import ./simulator/sky
 import ./tally { Tally }
@@ -50,9 +51,8 @@ fn main() -> u8 {
   output = if options.profile {
     report.profile_csv(heights)
   } else {
-    report.run_summary(tally, best_fit, ending)
-      + "\n"
-      + report.layer_table(layers.classify(heights))
+    findings = shadows.mark(layers.classify(heights), heights)
+    report.run_summary(tally, best_fit, ending) + "\n" + report.layer_table(findings)
   }
 
   io.write_stdout(output) catch e { return io.report(3, "ash-lidar: output was lost: {e}") }

@@ -57,7 +57,7 @@ pub fn layer_table(findings: [Finding]) -> Text {
 }
 
 fn remark_on(band: Band, findings: [Finding], below: Band?, above: Band?) -> Text {
-  top = if above?.kind == Kind.unseen { ", top not seen" } else { "" }
+  top = if above?.kind is some(:unseen | :shadowed) { ", top not seen" } else { "" }
   match band.kind {
     :clear => ""
     :cloud => top
@@ -65,6 +65,7 @@ fn remark_on(band: Band, findings: [Finding], below: Band?, above: Band?) -> Tex
     :unseen if band.start == reported_gates => ", out of range"
     :unseen if below?.kind == Kind.cloud => ", above cloud"
     :unseen => ", no usable echo"
+    :shadowed => ", in a layer's shadow"
   }
 }
 

@@ -34,3 +34,26 @@ test "a strength that isn't known is left out" {
   expect layer_table(findings_of([(10, :faint_layer(1.0)), (690, :clear)]))
     .ends_with("faint layer\n")
 }
+
+test "a band in shadow has its own row, and hides the top of the layer under it" {
+  findings = findings_of([
+    (10, :faint_layer(2.0)),
+    (10, :shadowed),
+    (10, :cloud),
+    (10, :shadowed),
+    (10, :unseen),
+    (10, :cloud),
+    (640, :shadowed),
+  ])
+
+  expect layer_table(findings).lines()[1..] == [
+    "18,000  and up   59,060  and up  unseen, out of range",
+    " 1,800  18,000    5,910  59,060  unseen, in a layer's shadow",
+    " 1,500   1,800    4,920   5,910  cloud, top not seen",
+    " 1,200   1,500    3,940   4,920  unseen, no usable echo",
+    "   900   1,200    2,950   3,940  unseen, in a layer's shadow",
+    "   600     900    1,970   2,950  cloud, top not seen",
+    "   300     600      980   1,970  unseen, in a layer's shadow",
+    "     0     300        0     980  faint layer, 2.0 times the air's echo, top not seen",
+  ]
+}
