@@ -1,9 +1,8 @@
 # Notes
 
 ## Open questions
-- **Is the air above a passing cloud unseen?** The spec doesn't say what happens when an opaque cloud covers only part of a run. For now the cloud is reported, and so is whatever the shots through the gaps showed above it.
-- **What if cloud overwhelms even the darkest filter?** For now the laser is stopped, and the report is made from the shots so far.
-- **Should the report say "ash"?** One wavelength can't tell ash from thin ice cloud, or very dense ash from water cloud. For now it says "faint layer" or "cloud", by brightness alone.
+- **Which wins where the shadow rule's 1.5 times would leave a false slot?** By itself it breaks rule 8, mostly in plumes of three or more layers, because the thin ash in a lower gap dims the beam too. For now rule 8 wins, by the second test that README.md gives, so a few bands that are under 1.5 times read as unseen.
+- **Should a band with no layer found above it ever be in shadow?** Very dense ash can hide the layer above altogether, and then thin ash just over it reads as clear. For now it stays clear, as the shadow rule needs a layer on each side.
 
 ## Rules that must always hold
 1. Each accepted shot is added exactly once, and every other shot is counted as lost or rejected.
@@ -13,8 +12,11 @@
 5. Once a shot has overwhelmed the detector, no more are asked for until the darkest filter is on its way or the laser is stopped.
 6. Layers are reported at their true heights, and an empty sky has none.
 7. A long run takes no more memory than a short one.
+8. Between faint layers of ash, 300 m or more of ash that's twice as bright as the air is never reported as clear.
 
 ## Other rules
+- If cloud overwhelms even the darkest filter, the laser is stopped, and the report is made from the shots so far.
+- No layer is named "ash", since one wavelength can't tell it from thin ice cloud.
 - Heights are above the instrument, in steps of 30 m. The report goes to 18 km, and the profile to 21 km.
 - A run begins behind the darkest filter. A filter comes out after 16 shots in a row that would fit three quarters of the analog scale without it, so a clear sky is first seen unfiltered at about shot 58.
 - The wheel takes three shots to move, and those shots are rejected.
@@ -23,6 +25,8 @@
 - The fit uses heights with at least 3 photons a shot, and needs 10,000 photons through one filter. Without a fit, no height is taken from the analog channel.
 - Each filter's shots count in the profile for the light that they gathered, so it mostly shows the sky as the lightest filter saw it.
 - A layer has to stand out by six standard errors and by 5%. It's called cloud from a backscatter of 0.1 per km and steradian.
+- A layer directly under any unseen band, including one in shadow, is marked "top not seen".
+- In a run too short to fit the channels, the lowest heights often can't be measured. Every clear band between layers above such a height is in shadow.
 - A layer between 18 and 21 km has no row in the report, but counts as a layer above a band that may be in shadow.
 - A layer's strength is a low estimate of its peak, and is left out if that's under 1.05.
 - Layers in a sky may overlap, and then they add up. An optical depth is at most 1,000.

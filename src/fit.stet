@@ -17,6 +17,9 @@ pub type Fit {
   photons: F64,
 }
 
+// Returns the standard error of the gain, as a fraction of it.
+pub fn Fit.gain_error(self) -> F64 { 1.0 / @photons.sqrt() }
+
 // No shot reached the limit of either channel at this gate.
 spec fn is_unsaturated(sums: Sums, gate: Gate) -> Bool {
   sums.peak_count[gate] < 30 and sums.peak_analog[gate] < 4095

@@ -51,7 +51,7 @@ fn main() -> u8 {
   output = if options.profile {
     report.profile_csv(heights)
   } else {
-    findings = shadows.mark(layers.classify(heights), heights)
+    findings = shadows.mark(layers.classify(heights), heights, best_fit?.gain_error() else 0.0)
     report.run_summary(tally, best_fit, ending) + "\n" + report.layer_table(findings)
   }
 

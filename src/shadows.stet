@@ -15,15 +15,33 @@ const ash_lidar_ratio = 50.0
 // A band with this multiple of clean air's echo isn't called clear.
 const suspect_brightness = 1.5
 
-// Returns the findings for these heights, with each such band between two layers marked.
-pub fn mark(findings: [Finding], heights: [Height]) -> List<Finding> {
+// Ash that's 300 m deep fills this many gates, wherever it begins.
+const thin_ash_gates = 300 / gate_meters - 1
+
+// Ash's echo may come out this many standard errors low, and the beam's light as many high.
+const allowed_errors = 3.0
+
+// Some error in a beam's light doesn't shrink as shots are added. This allowance for it, as a
+// fraction of the light that was lost, comes from trying random plumes.
+const lasting_error = 0.003
+
+// Returns the findings for these heights, with each band marked that could be dimmed ash.
+// `gain_error` is the fit's, or 0 if no height was taken from the analog channel.
+pub fn mark(findings: [Finding], heights: [Height], gain_error: F64) -> List<Finding> {
   require findings.size == heights.size
 
-  var marked = copy findings, beam = Beam {}
+  // Thin ash that isn't reported as a layer dims the beam too, and only the second allows for it.
+  var past_layers = Beam {}, past_all = Beam {}
+  var marked = copy findings
   for band in group(findings) {
     stretch = heights[band.start..band.end]
-    if band.kind == :faint_layer { beam.pass_through(stretch) }
-    if band.kind == :clear and is_between_layers(band, findings) and may_hide_ash(stretch, beam) {
+    if band.kind == :faint_layer { past_layers.pass_through(stretch) }
+    if band.kind != :cloud { past_all.pass_through(stretch) }
+    if band.kind != :clear or not is_between_layers(band, findings) { continue }
+
+    points = stretch.filter_map(height => level_at(height))
+    least_light = past_all.least_light(gain_error)
+    if outshines_clean_air(points, past_layers.light) or may_hold_thin_ash(points, least_light) {
       for at in band.start..band.end { marked[at] = :shadowed }
     }
   }
@@ -39,29 +57,50 @@ fn has_layer(findings: [Finding]) -> Bool {
   findings.any(finding => finding is :faint_layer(_) | :cloud)
 }
 
-fn may_hide_ash(stretch: [Height], beam: Beam) -> Bool {
-  mean = Mean.of_all(levels(stretch).map(((_, level)) => level))
-  beam.light <= 0.0 or mean.level() >= suspect_brightness * beam.light
+fn outshines_clean_air(points: [Mean], light: F64) -> Bool {
+  light <= 0.0 or Mean.of_all(points).level() >= suspect_brightness * light
+}
+
+// Whether any 300 m of a band could be twice as bright as the air. Its mean can miss that.
+fn may_hold_thin_ash(points: [Mean], least_light: F64) -> Bool {
+  for end in thin_ash_gates..=points.size {
+    part = Mean.of_all(points[end - thin_ash_gates..end])
+    error = part.variance_at(part.level()).sqrt()
+    if part.level() + allowed_errors * error >= 2.0 * least_light { return true }
+  }
+
+  false
 }
 
 // The fraction of the light that gets to a height and back, which is clean air's level there. It
 // goes below 0 if the echoes are more than ash could have sent.
-type Beam { light: F64 = 1.0 }
+type Beam { light: F64 = 1.0, variance: F64 = 0.0 }
 
 // Takes whatever outshines clean air at these heights to be ash, and dims the beam by it.
 fn Beam.pass_through(edit self, stretch: [Height]) {
-  for (gate, mean) in levels(stretch) {
-    @light -= loss_per_level(gate) * max(mean.level() - @light, 0.0)
+  for height in stretch {
+    if level_at(height) is some(mean) {
+      loss = loss_per_level(height.gate)
+      @light -= loss * max(mean.level() - @light, 0.0)
+      @variance += loss.powi(2) * mean.variance_at(mean.level())
+    } else {
+      @light = min(@light, 0.0)  // Any amount of ash could be at a height that wasn't measured.
+    }
   }
 }
 
+// Above nearly opaque ash, the light is a small difference between large numbers, so a slight error
+// in the echoes below is a large one in it.
+fn Beam.least_light(self, gain_error: F64) -> F64 {
+  lost = 1.0 - @light
+  error = (@variance + (gain_error * lost).powi(2)).sqrt()
+  @light - allowed_errors * error - lasting_error * lost
+}
+
 // Returns the light that's lost in a gate, for each unit by which its level is above clean air's.
-// The echo from ash and the light that it takes are both in proportion to the light that reaches
-// it.
+// Ash takes light in proportion to its echo, however much the beam has already been dimmed.
 fn loss_per_level(gate: Gate) -> F64 {
   (2.0 * ash_lidar_ratio * air.backscatter(gate) * F64(gate_meters)).expm1()
 }
 
-fn levels(stretch: [Height]) -> List<(Gate, Mean)> {
-  stretch.filter_map(height => (height.gate, level_of(height.gate, try height.reading.echo())))
-}
+fn level_at(height: Height) -> Mean? { level_of(height.gate, try height.reading.echo()) }

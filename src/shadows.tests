@@ -6,8 +6,10 @@ import ./profile { join }
 // Returns the kind of each band, from the ground up.
 fn kinds_for(sky: Str, shots: u32 = 1000, seed: Int = 1) -> Text {
   tally = observe(sky, shots, seed)
-  heights = join(tally, best_fit(tally)?.gain)
-  group(mark(classify(heights), heights)).map(band => band.kind.name).join(" ")
+  fit = best_fit(tally)
+  heights = join(tally, fit?.gain)
+  findings = mark(classify(heights), heights, fit?.gain_error() else 0.0)
+  group(findings).map(band => band.kind.name).join(" ")
 }
 
 const with_shadow = "clear faint_layer shadowed faint_layer clear unseen"
@@ -41,4 +43,28 @@ test "a layer that's called cloud is taken to dim nothing" {
 test "a layer above the report's range counts as one above the band" {
   expect kinds_for("cloud 15000..15600 depth 0.12\ncloud 18600..18900 depth 0.2", 4000)
     .starts_with("clear faint_layer shadowed")
+}
+
+// In each of these, the band's mean is under 1.5 times what the faint layers alone would leave.
+test "thin ash in a lower band dims the bands above it" {
+  layers = "ash 1200..1800 depth 0.5\nash 3000..3600 depth 0.5\nash 4200..4800 depth 0.5"
+  expect kinds_for("{layers}\nash 1800..3000 depth 0.08\nash 3600..4200 depth 0.03")
+    == "clear faint_layer shadowed faint_layer shadowed faint_layer clear unseen"
+}
+
+test "a slight error below doesn't hide ash above a nearly opaque layer" {
+  sky = "ash 1080..1860 depth 2.7\nash 1860..2400 depth 0.033\nash 2400..3000 depth 2"
+  expect kinds_for(sky, seed: 3) == "clear faint_layer shadowed faint_layer unseen"
+}
+
+test "clean air in the same band doesn't hide thin ash" {
+  sky = "ash 6180..6930 depth 0.29\nash 6930..7260 depth 0.0105\nash 7770..8310 depth 0.5"
+  expect kinds_for("{sky}\ndaylight 0.1", 100, seed: 179)
+    == "clear faint_layer shadowed faint_layer unseen"
+}
+
+test "heights that a short run couldn't measure may have dimmed the beam" {
+  sky = "ash 250..1080 depth 0.65\nash 1080..1650 depth 0.056\nash 1650..2350 depth 0.19"
+  expect kinds_for("{sky}\ndaylight 1", 60)
+    == "unseen faint_layer unseen faint_layer shadowed faint_layer unseen"
 }
