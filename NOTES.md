@@ -26,7 +26,7 @@
 - Each filter's shots count in the profile for the light that they gathered, so it mostly shows the sky as the lightest filter saw it.
 - A layer has to stand out by six standard errors and by 5%. It's called cloud from a backscatter of 0.1 per km and steradian.
 - A layer directly under any unseen band, including one in shadow, is marked "top not seen".
-- In a run too short to fit the channels, the lowest heights often can't be measured. Every clear band between layers above such a height is in shadow.
+- In a run too short to fit the channels, the lowest heights often can't be measured. Above such a height, a band between layers is in shadow if it's 270 m deep or more.
 - A layer between 18 and 21 km has no row in the report, but counts as a layer above a band that may be in shadow.
 - A layer's strength is a low estimate of its peak, and is left out if that's under 1.05.
 - Layers in a sky may overlap, and then they add up. An optical depth is at most 1,000.

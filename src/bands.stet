@@ -39,6 +39,9 @@ pub fn group(findings: [Finding]) -> List<Band> {
   claim covers(result, findings.size)
   claim every band in result { is_faithful(band, findings) }
 
+  // Nor is a run of one kind split between two bands.
+  claim every at in 1..result.size { result[at - 1].kind != result[at].kind }
+
   var bands = List<Band>()
   for at, finding in findings {
     kind = kind_of(finding)

@@ -25,10 +25,27 @@ const allowed_errors = 3.0
 // fraction of the light that was lost, comes from trying random plumes.
 const lasting_error = 0.003
 
+spec fn has_layers_around(findings: [Finding], at: Int) -> Bool {
+  (any below in 0..at { findings[below] is :faint_layer(_) | :cloud })
+    and (any above in at + 1..findings.size { findings[above] is :faint_layer(_) | :cloud })
+}
+
 // Returns the findings for these heights, with each band marked that could be dimmed ash.
 // `gain_error` is the fit's, or 0 if no height was taken from the analog channel.
 pub fn mark(findings: [Finding], heights: [Height], gain_error: F64) -> List<Finding> {
   require findings.size == heights.size
+
+  // Only a clear height between two layers changes, and only to be in shadow.
+  claim result.size == findings.size
+  claim every at in 0..findings.size {
+    identical(result[at], findings[at])
+      or (findings[at] is :clear and result[at] is :shadowed and has_layers_around(findings, at))
+  }
+
+  // No part of a band in shadow is left as a clear slot.
+  claim every at in 1..findings.size {
+    if findings[at - 1] is :clear and findings[at] is :clear { result[at - 1] == result[at] }
+  }
 
   // Thin ash that isn't reported as a layer dims the beam too, and only the second allows for it.
   var past_layers = Beam {}, past_all = Beam {}
