@@ -1,6 +1,8 @@
 # Notes
 
 ## Open questions
+- **How thick is an opaque cloud?** SPEC.md doesn't say, and with enough shots the air shows through any. For now it's an optical depth of 3 or more. Ash that lies on such a cloud makes it look thinner, so to keep rule 4, clean air also reads as unseen above a depth of about 1.8 in all.
+- **Should a layer that shows through an opaque cloud be reported?** For now it is, since it's really there. The air around it is unseen.
 - **Which wins where the shadow rule's 1.5 times would leave a false slot?** By itself it breaks rule 8, mostly in plumes of three or more layers, because the thin ash in a lower gap dims the beam too. For now rule 8 wins, by the second test that README.md gives, so a few bands that are under 1.5 times read as unseen.
 - **Should a band with no layer found above it ever be in shadow?** Very dense ash can hide the layer above altogether, and then thin ash just over it reads as clear. For now it stays clear, as the shadow rule needs a layer on each side.
 
@@ -8,7 +10,7 @@
 1. Each accepted shot is added exactly once, and every other shot is counted as lost or rejected.
 2. Shots taken through different filters are never summed together uncorrected.
 3. Saturated heights are left out of the fit.
-4. Air above an opaque cloud is reported as unseen, and never as clear.
+4. Air above an opaque cloud, which has an optical depth of 3 or more, is reported as unseen, and never as clear.
 5. Once a shot has overwhelmed the detector, no more are asked for until the darkest filter is on its way or the laser is stopped.
 6. Layers are reported at their true heights, and an empty sky has none.
 7. A long run takes no more memory than a short one.

@@ -5,6 +5,7 @@ import ./driver
 import ./fit
 import ./hardware { Lidar }
 import ./layers
+import ./opacity
 import ./profile
 import ./report
 import ./shadows
@@ -33,6 +34,11 @@ fn read_sky(file: cli.FileOrDash?) -> sky.Sky {
 }
 
 fn main() -> u8 {
+  // The report never calls air clear that the beam didn't light.
+  claim before report.layer_table(reported) {
+    last profile.join returned joined and opacity.is_clear_only_in_light(reported, joined)
+  }
+
   options = cli.read<Options>("ash-lidar") catch e { return cli.report(e) }
   overhead = read_sky(options.sky_file) catch e {
     return match e {
@@ -51,7 +57,8 @@ fn main() -> u8 {
   output = if options.profile {
     report.profile_csv(heights)
   } else {
-    findings = shadows.mark(layers.classify(heights), heights, best_fit?.gain_error() else 0.0)
+    shaded = shadows.mark(layers.classify(heights), heights, best_fit?.gain_error() else 0.0)
+    findings = opacity.hide_unlit(shaded, heights)
     report.run_summary(tally, best_fit, ending) + "\n" + report.layer_table(findings)
   }
 

@@ -1,0 +1,31 @@
+import ./fit { best_fit }
+import ./helpers { observe }
+import ./layers { classify }
+import ./profile { join }
+
+// Returns the kind of each band, from the ground up.
+fn kinds_for(sky: Str, shots: u32 = 3000, seed: Int = 1) -> Text {
+  tally = observe(sky, shots, seed)
+  heights = join(tally, best_fit(tally)?.gain)
+  group(hide_unlit(classify(heights), heights)).map(band => band.kind.name).join(" ")
+}
+
+test "air above a barely opaque cloud is unseen, though its echo is well above the noise" {
+  expect kinds_for("cloud 1500..2100 depth 3") == "clear cloud unseen"
+}
+
+test "ash that lies on an opaque cloud isn't taken for clear air above a thinner one" {
+  expect kinds_for("cloud 1366..1385 depth 3\nash 1385..3955 depth 0.486\ndaylight 0.1", seed: 49)
+    == "clear cloud unseen"
+}
+
+test "air above a cloud that lets enough light through is still clear" {
+  // These leave 5% and 2.2% of the light. Nearer to 2.5%, noise decides.
+  expect kinds_for("cloud 1500..2100 depth 1.5") == "clear cloud clear unseen"
+  expect kinds_for("cloud 1500..2100 depth 1.9") == "clear cloud unseen"
+}
+
+test "a layer that shows through an opaque cloud is still reported" {
+  expect kinds_for("cloud 1500..2100 depth 3\nash 3000..3300 depth 0.5")
+    == "clear cloud unseen faint_layer unseen"
+}
