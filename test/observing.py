@@ -45,6 +45,6 @@ def try_rule(rule, seed):
 
     try:
         rule(rng, look)
-    except (AssertionError, ValueError):
+    except (AssertionError, IndexError, ValueError):
         print(f"{rule.__name__} failed with seed {seed}: {seen}")
         raise

@@ -1,0 +1,65 @@
+#!/usr/bin/env python3
+"""Runs the built program on random clouds, and checks that no air above an opaque one is clear."""
+from observing import GATE, air_backscatter, layers, try_rule
+
+
+def draw_cloud(rng, lowest, depth):
+    base = lowest + int(6000 * rng.random() ** 2)
+    top = base + 1 + int(1500 * rng.random() ** 2)
+    return f"cloud {base}..{top} depth {depth}\n", base, top
+
+
+def barely_opaque(rng):
+    return 3 + 2 * rng.random() ** 2
+
+
+def expect_nothing_clear_above(bands, height):
+    assert all(top <= height for _, top, kind in bands if kind == "clear")
+
+
+def air_above_a_barely_opaque_cloud_is_unseen(rng, look):
+    cloud, base, top = draw_cloud(rng, 0, barely_opaque(rng))
+    bands = look(cloud, shots=rng.choice([10, 300, 3000, 10_000]))
+    assert bands[-1][2] == "unseen" and bands[-1][0] < top + GATE
+
+    # Ten shots may not even reach the cloud.
+    assert bands[-1][0] < base or abs(layers(bands)[0][0] - base) <= GATE
+
+
+def ash_on_an_opaque_cloud_is_not_clear(rng, look):
+    cloud, _, top = draw_cloud(rng, 0, barely_opaque(rng))
+    meters = rng.randint(300, 3000)
+    depth = rng.choice([1, 3, 7, 15, 40]) * air_backscatter(top) * 50 * meters
+    expect_nothing_clear_above(look(f"{cloud}ash {top}..{top + meters} depth {depth}\n", shots=5000), top)
+
+
+def air_above_an_opaque_cloud_over_another_layer_is_unseen(rng, look):
+    lower_base = rng.randint(0, 3000)
+    lower_top = lower_base + rng.randint(100, 600)
+    lower = f"{rng.choice(['ash', 'cloud'])} {lower_base}..{lower_top} depth {rng.uniform(0.02, 0.6)}\n"
+    cloud, base, top = draw_cloud(rng, lower_top, rng.choice([barely_opaque(rng), 30]))
+    bands = look(lower + cloud, shots=5000)
+    expect_nothing_clear_above(bands, top)
+    assert any(low <= base + GATE and high > base for low, high, _ in layers(bands))
+
+
+def air_above_an_opaque_cloud_that_thickens_is_unseen(rng, look):
+    cloud, base, top = draw_cloud(rng, 0, barely_opaque(rng))
+    first_shot = rng.randint(1, 2000)
+    surge = f"cloud {base}..{top} depth 20 shots {first_shot}..{first_shot + rng.randint(0, 1000)}\n"
+    expect_nothing_clear_above(look(cloud + surge), top)
+
+
+def air_above_a_thin_cloud_is_clear(rng, look):
+    base = rng.randint(1000, 4000)
+    top = base + rng.randint(30, 600)
+    bands = look(f"cloud {base}..{top} depth {rng.uniform(0.05, 0.6)}\n")
+    assert any(kind == "clear" and low <= top + GATE and high >= top + 300 for low, high, kind in bands)
+
+
+for seed in range(30):
+    try_rule(air_above_a_barely_opaque_cloud_is_unseen, seed)
+    try_rule(ash_on_an_opaque_cloud_is_not_clear, seed)
+    try_rule(air_above_an_opaque_cloud_over_another_layer_is_unseen, seed)
+    try_rule(air_above_an_opaque_cloud_that_thickens_is_unseen, seed)
+    try_rule(air_above_a_thin_cloud_is_clear, seed)
