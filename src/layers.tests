@@ -86,3 +86,11 @@ test "a layer that fades into noise doesn't break into pieces" {
   runs = findings.chunks_by(each => each is :faint_layer(_))
   expect runs.filter(run => is_faint_layer(run)).size == 1
 }
+
+test "a thin bright layer doesn't take in the clear air below it or above it" {
+  below = findings_for("ash 2056..2066 depth 0.1", 300, seed: 140)
+  expect is_all(between(below, 0, 2040), :clear) and is_faint_layer(between(below, 2040, 2070))
+
+  above = findings_for("cloud 769..799 depth 0.05", 3000, seed: 513)
+  expect is_faint_layer(between(above, 750, 810)) and is_all(between(above, 810, 6000), :clear)
+}

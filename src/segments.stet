@@ -51,6 +51,11 @@ pub fn Mean.at_least(self) -> F64 { @level() - @margin() }
 pub fn Mean.at_most(self) -> F64 { max(@level(), 0.0) + @margin() }
 fn Mean.margin(self) -> F64 { significance * @variance_at(@level()).sqrt() }
 
+// Returns how many standard errors this mean would be out if its true level were this.
+fn Mean.errors_from(self, level: F64) -> F64 {
+  (@level() - level).abs() / @variance_at(level).sqrt()
+}
+
 fn Mean.plus(self, other: Mean) -> Mean {
   Mean {
     weight: @weight + other.weight,
@@ -129,11 +134,22 @@ fn settle_edge(points: [Mean], edit lower: Segment, edit upper: Segment) {
   for edge in lower.start + 1..upper.end {
     below = Mean.of_all(points[lower.start..edge])
     above = Mean.of_all(points[edge..upper.end])
-    if contrast(below, above, common_level) > contrast(lower.mean, upper.mean, common_level) {
+    if contrast(below, above, common_level) > contrast(lower.mean, upper.mean, common_level)
+        and suits_the_points(points, lower, upper, edge) {
       lower = Segment { ..lower, end: edge, mean: below }
       upper = Segment { ..upper, start: edge, mean: above }
     }
   }
+}
+
+// Whether the points that this edge would move are more like the segment that they'd join.
+//
+// Contrast doesn't show that. A bright segment's noise falls as dim points dilute it, so it can
+// stand out just as much with clear air in it.
+fn suits_the_points(points: [Mean], lower: Segment, upper: Segment, edge: Int) -> Bool {
+  moved = Mean.of_all(points[min(edge, lower.end)..max(edge, lower.end)])
+  (left, joined) = if edge < lower.end { (lower, upper) } else { (upper, lower) }
+  moved.errors_from(joined.mean.level()) < moved.errors_from(left.mean.level())
 }
 
 // Joins neighbors that don't differ, the most alike first.
