@@ -71,15 +71,17 @@ fn Climb.through_measured(edit self, stretch: [Height]) {
 
     if not has_particles or is_too_steady_for_cloud(segments, index) { @is_in_cloud = false }
     layer_end = if has_particles { end_of_echo(segment, points) } else { segment.start }
+    seen_end = if has_particles { @end_of_excess(segments, index, points) } else { segment.end }
     for at in segment.start..segment.end {
       gate = stretch[at].gate
-      if at < layer_end {
+      if at < min(layer_end, seen_end) {
         @add_particles(gate, echoes[at], segment.mean)
         @dim(gate, segment.mean)
       } else if has_been_cloud(gate, echoes[at]) {
         @findings.push(:cloud)
       } else {
-        @findings.push(if is_sensitive(points[at], segment.mean) { :clear } else { :unseen })
+        is_seen = at < seen_end and is_sensitive(points[at], segment.mean)
+        @findings.push(if is_seen { :clear } else { :unseen })
       }
     }
 
@@ -163,6 +165,26 @@ fn end_of_echo(segment: Segment, points: [Mean]) -> Int {
   }
 
   segment.end
+}
+
+// Noise grows with height, so a very faint layer can have a base that shows and a top that doesn't.
+// Its segment then runs on through the air above. Returns the end of the part that stands out most
+// from that air, if that leaves out 300 m or more.
+fn Climb.end_of_excess(self, segments: [Segment], index: Int, points: [Mean]) -> Int {
+  segment = segments[index]
+  has_top = segments.get(index + 1) is some(next) and next.mean.level() < segment.mean.level()
+  if has_top { return segment.end }
+
+  air_level = min(@clear_level, segments.get(index - 1)?.mean.level() else 1.0)
+  var best = 0.0, best_end = segment.end
+  for end in segment.start + 1..=segment.end {
+    part = Mean.of_all(points[segment.start..end])
+    if part.level() > air_level and part.errors_from(air_level) > best {
+      (best, best_end) = (part.errors_from(air_level), end)
+    }
+  }
+
+  if segment.end - best_end >= faint_layer_gates { best_end } else { segment.end }
 }
 
 // Whether the echo is strong enough at this point that a faint layer would have shown in it.

@@ -94,3 +94,17 @@ test "a thin bright layer doesn't take in the clear air below it or above it" {
   above = findings_for("cloud 769..799 depth 0.05", 3000, seed: 513)
   expect is_faint_layer(between(above, 750, 810)) and is_all(between(above, 810, 6000), :clear)
 }
+
+test "a very faint layer whose top doesn't show isn't reported up to the top of the range" {
+  findings = findings_for("ash 4339..7339 depth 0.013081", 100, seed: 2254)
+  expect is_faint_layer(between(findings, 4500, 6900))
+  expect is_all(between(findings, 7800), :unseen)
+}
+
+test "nor does it run on to the next layer" {
+  sky = "ash 6332..9332 depth 0.010196\nash 14097..14127 depth 0.003477\ndaylight 0.1"
+  findings = findings_for(sky, 300, seed: 2305)
+  expect is_faint_layer(between(findings, 6330, 9300))
+  expect is_all(between(findings, 9360, 14_070), :unseen)
+  expect is_faint_layer(between(findings, 14_100, 14_130))
+}

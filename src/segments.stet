@@ -52,7 +52,7 @@ pub fn Mean.at_most(self) -> F64 { max(@level(), 0.0) + @margin() }
 fn Mean.margin(self) -> F64 { significance * @variance_at(@level()).sqrt() }
 
 // Returns how many standard errors this mean would be out if its true level were this.
-fn Mean.errors_from(self, level: F64) -> F64 {
+pub fn Mean.errors_from(self, level: F64) -> F64 {
   (@level() - level).abs() / @variance_at(level).sqrt()
 }
 

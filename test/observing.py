@@ -37,10 +37,11 @@ def try_rule(rule, seed):
     rng = random.Random(seed)
     seen = []
 
-    def look(sky, shots=3000):
-        sky += f"daylight {rng.choice([0, 0.1, 1])}\n"
+    def look(sky, shots=3000, stalls=None):
+        if "daylight" not in sky:
+            sky += f"daylight {rng.choice([0, 0.1, 1])}\n"
         seen.append(sky)
-        seen.append(observe(sky, seed, shots, stalls=rng.choice([0, 1, 30])))
+        seen.append(observe(sky, seed, shots, rng.choice([0, 1, 30]) if stalls is None else stalls))
         return seen[-1]
 
     try:
