@@ -1,6 +1,6 @@
 // Runs the laser, and collects its shots from the two buffers.
 import ./hardware { Buffer, Frame, Lidar }
-import ./protection { Protection, is_overwhelming }
+import ./protection { Protection, is_overwhelming, would_fit }
 import ./tally { Tally }
 
 pub type Ending = complete | stopped_for_safety
@@ -8,6 +8,17 @@ pub type Ending = complete | stopped_for_safety
 spec fn is_each_fetch_finished() -> Bool {
   Lidar.fetch.calls.size == Tally.record.calls.size
     and Lidar.fetch.calls.size == Lidar.release.calls.size
+}
+
+// The digitizer fills the buffers in turn, so this one has the oldest shot that's still unread.
+spec fn is_next_in_turn(buffer: Buffer) -> Bool { Int(buffer) == Lidar.release.calls.size % 2 }
+
+// Each shot that's been read had a higher number than any before it, as the laser's shots do.
+spec fn were_shots_in_order() -> Bool {
+  every Lidar.fetch(_, earlier) returned _ { earlier.shot > 0 }
+    and after Lidar.fetch(_, earlier) returned _ {
+      every Lidar.fetch(_, later) returned _ { later.shot > earlier.shot }
+    }
 }
 
 pub fn acquire(shots: u32, edit tally: Tally) -> Ending {
@@ -19,6 +30,43 @@ pub fn acquire(shots: u32, edit tally: Tally) -> Ending {
     last Lidar.fetch(buffer, _) returned _
       and Lidar.fetch.calls.size == Lidar.release.calls.size + 1
       and Tally.record.calls.size == Lidar.fetch.calls.size
+  }
+
+  // What's recorded is what was read.
+  claim before Tally.record(_, recorded) {
+    last Lidar.fetch(_, fetched) returned _ and identical(recorded, fetched)
+  }
+
+  // Every filled buffer is read: they're taken in the order that they fill, the driver only waits
+  // when the next one is empty, and it only ends once the laser has stopped and both are free.
+  claim before Lidar.fetch(buffer, _) { is_next_in_turn(buffer) }
+  claim before Lidar.wait() {
+    Lidar.wait never called
+      or (last Lidar.is_full(buffer) returned false and is_next_in_turn(buffer))
+  }
+
+  claim last Lidar.wait returned :finished and is_each_fetch_finished()
+
+  // No shot that was read is counted as lost.
+  claim if were_shots_in_order() { tally.fired - tally.lost == Lidar.fetch.calls.size }
+
+  // The shots that are accounted for are those that the laser says it fired.
+  claim last Lidar.shots_fired returned fired and tally.fired == fired
+
+  // The laser is started once, behind the darkest filter, and a stop is reported.
+  claim before Lidar.start(asked, filter) {
+    asked == shots and filter == :dark and Lidar.start never called
+  }
+
+  claim (result == :stopped_for_safety) == (Lidar.stop called)
+
+  // The laser is only stopped for a shot that overwhelmed the darkest filter.
+  claim before Lidar.stop() {
+    last Lidar.fetch(_, fetched) returned _ and is_overwhelming(fetched) and fetched.filter == :dark
+  }
+
+  claim before Lidar.select(chosen) {
+    last Lidar.fetch(_, fetched) returned _ and (chosen == :dark or would_fit(fetched, chosen))
   }
 
   // A free buffer lets another shot reach the detector, so protection comes first.
@@ -33,9 +81,17 @@ pub fn acquire(shots: u32, edit tally: Tally) -> Ending {
   var protection = Protection(), frame = Frame {}, next = Buffer.ping, ending = Ending.complete
   Lidar.start(shots, protection.wanted)
   while Lidar.wait() == :interrupt {
-    invariant is_each_fetch_finished()
+    invariant is_each_fetch_finished() and is_next_in_turn(next)
+    invariant tally.fired == 0 or any Lidar.fetch(_, got) returned _ { got.shot == tally.fired }
+    invariant if were_shots_in_order() { tally.fired - tally.lost == Lidar.fetch.calls.size }
+    invariant (ending == :stopped_for_safety) == (Lidar.stop called)
 
     while Lidar.is_full(next) {
+      invariant is_each_fetch_finished() and is_next_in_turn(next)
+      invariant tally.fired == 0 or any Lidar.fetch(_, got) returned _ { got.shot == tally.fired }
+      invariant if were_shots_in_order() { tally.fired - tally.lost == Lidar.fetch.calls.size }
+      invariant (ending == :stopped_for_safety) == (Lidar.stop called)
+
       Lidar.fetch(next, edit frame)
       match protection.decide(frame) {
         :carry_on => {}

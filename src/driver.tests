@@ -58,3 +58,65 @@ test "fog that overwhelms the darkest filter stops the laser" {
   (tally, ending) = run("cloud 0..200 depth 30", 1000, stalls: each(0, 100))
   expect ending == :stopped_for_safety and 1 <= tally.accepted() <= 2
 }
+
+// A digitizer whose laser can fire during any of the driver's calls. The simulator's only fires
+// while the driver waits or reads. Each shot leaves a mark in a gate of its own.
+type Burst = Int where 0 <= it <= 3
+type Bursts = List<Burst> where it.size <= 40
+
+type RacingLidar {
+  bursts: List<Burst>,
+  fired: u32 = 0,
+  held: [u32?; 2] = [none; 2],
+  filled: List<u32> = [],
+}
+
+fn RacingLidar.fire_burst(edit self) {
+  for _ in 0..(@bursts.pop() else 0) {
+    @fired += 1
+    edit buffer = @held[@filled.size % 2]
+    if buffer is none {
+      buffer = @fired
+      @filled.push(@fired)
+    }
+  }
+}
+
+RacingLidar is Lidar {
+  fn start(edit self, _shots: u32, _filter: Filter) { @fire_burst() }
+
+  fn wait(edit self) -> Lidar.wait {
+    if @bursts.is_empty() and @held == [none, none] { return :finished }
+    @fire_burst()
+    :interrupt
+  }
+
+  fn is_full(self, buffer: Buffer) -> Bool { @held[Int(buffer)] is not none }
+
+  fn fetch(edit self, buffer: Buffer, edit frame: Frame) {
+    @fire_burst()
+    frame = Frame { shot: @held[Int(buffer)] else panic("the buffer is empty"), filter: :dark }
+    frame.counts[frame.shot] = 1
+  }
+
+  fn release(edit self, buffer: Buffer) {
+    @held[Int(buffer)] = none
+    @fire_burst()
+  }
+
+  fn select(edit self, _filter: Filter) { @fire_burst() }
+  fn stop(edit self) { @bursts.clear() }
+  fn shots_fired(self) -> u32 { @fired }
+}
+
+test "whenever the laser fires, the sums hold just the shots that filled a buffer" (
+  bursts: Bursts,
+) {
+  var tally = Tally(), lidar = RacingLidar { bursts }
+  ending = with Lidar = edit lidar { acquire(u32(bursts.sum()), edit tally) }
+  expect ending == :complete and tally.fired == bursts.sum()
+  expect tally.accepted() == lidar.filled.size and tally.lost == tally.fired - lidar.filled.size
+  for shot in 0..=tally.fired {
+    expect tally.through(:dark).photons(shot) == if lidar.filled.has(shot) { 1.0 } else { 0.0 }
+  }
+}

@@ -20,17 +20,20 @@ pub spec fn is_overwhelming(frame: Frame) -> Bool {
   any code in frame.analog { code >= analog_full_scale }
 }
 
+// Whether this shot would have stayed on the analog scale through another filter.
+pub spec fn would_fit(frame: Frame, other: Filter) -> Bool {
+  frame.filter is some(filter) and every code in frame.analog {
+    (code - analog_baseline) * filter.attenuation
+      < (analog_full_scale - analog_baseline) * other.attenuation
+  }
+}
+
 pub fn Protection.decide(edit self, frame: Frame) -> Action {
   claim (result == :stop) == (is_overwhelming(frame) and frame.filter == :dark)
   claim (result == :select(:dark)) == (is_overwhelming(frame) and frame.filter != :dark)
 
   // A lighter filter is never chosen if this shot would have clipped through it.
-  claim if result is :select(next) and next != :dark {
-    frame.filter is some(filter) and every code in frame.analog {
-      (code - analog_baseline) * filter.attenuation
-        < (analog_full_scale - analog_baseline) * next.attenuation
-    }
-  }
+  claim if result is :select(next) and next != :dark { would_fit(frame, next) }
 
   peak = peak_code(frame)
   if peak >= analog_full_scale {

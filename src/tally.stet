@@ -30,6 +30,9 @@ pub fn Tally.record(edit self, frame: Frame) {
     }
   }
 
+  // Only the numbers that were skipped are lost.
+  claim @lost == old @lost + max(frame.shot - old @fired - 1, 0)
+
   // From then on it isn't new.
   claim @fired == max(old @fired, frame.shot)
   claim never allocates
@@ -47,6 +50,7 @@ pub fn Tally.record(edit self, frame: Frame) {
 pub fn Tally.close(edit self, fired: u32) {
   require fired >= @fired
   claim @fired == fired and identical(@by_filter, old @by_filter)
+  claim @lost == old @lost + fired - old @fired
 
   @lost += fired - @fired
   @fired = fired
