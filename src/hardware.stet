@@ -8,6 +8,7 @@ pub const background_gates = gate_count - echo_gates
 pub const gate_meters = 30
 
 pub type Gate = Int where 0 <= it < gate_count
+pub type EchoGate = Int where background_gates <= it < gate_count
 
 // Returns the height at which a gate begins, in meters. It's negative for a background gate.
 pub fn base_of(gate: Gate) -> Int { (gate - background_gates) * gate_meters }

@@ -33,7 +33,24 @@ fn read_sky(file: cli.FileOrDash?) -> sky.Sky {
   sky.parse(input.read_all().utf8_lossy())
 }
 
+spec fn is_the_joined_profile(heights: [profile.Height]) -> Bool {
+  last profile.join returned joined and identical(heights, joined)
+}
+
 fn main() -> u8 {
+  // The profile is joined from the sums that were acquired, by the gain that was fitted to them.
+  claim before profile.join(summed, gain) {
+    last driver.acquire(_, acquired) returned _
+      and identical(summed, acquired)
+      and last fit.best_fit(fitted) returned best
+      and identical(fitted, acquired)
+      and identical(gain, best?.gain)
+  }
+
+  // That profile is the one that's printed, or searched for layers.
+  claim before report.profile_csv(printed) { is_the_joined_profile(printed) }
+  claim before layers.classify(searched) { is_the_joined_profile(searched) }
+
   // The report never calls air clear that the beam didn't light.
   claim before report.layer_table(reported) {
     last profile.join returned joined and opacity.is_clear_only_in_light(reported, joined)

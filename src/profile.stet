@@ -1,8 +1,8 @@
 // Joins the two channels, and the sums of all the filters, into one reading for each height.
 import ./air
 import ./hardware {
-  Filter, Gate, analog_baseline, analog_noise, analog_ripple, background_gates, dead_times_per_gate,
-  echo_gates,
+  EchoGate, Filter, Gate, analog_baseline, analog_noise, analog_ripple, background_gates,
+  dead_times_per_gate, echo_gates, filter_count,
 }
 import ./sums { Background, Sums }
 import ./tally { Tally }
@@ -39,23 +39,140 @@ pub fn Reading.echo(self) -> Echo? {
   }
 }
 
-pub data Height { gate: Gate, reading: Reading }
+pub data Height { gate: EchoGate, reading: Reading }
 
 // What one filter's shots say about a height.
 type Measurement = exactly(Echo) | at_least(F64)
 
+// Whether a channel measured this gate in every one of these shots.
+spec fn is_sound(sums: Sums, gate: Gate, gain: F64?) -> Bool {
+  sums.peak_analog[gate] < 4095 and (sums.peak_count[gate] < 30 or gain is not none)
+}
+
+// The photons per shot that reached the detector behind one filter, from that filter's sums alone.
+spec fn light_behind(sums: Sums, gate: Gate, gain: F64?) -> F64 {
+  if sums.peak_count[gate] >= 30 and gain is some(codes_per_photon) {
+    (F64(sums.analog[gate]) - sums.background().analog) / codes_per_photon / F64(sums.shots)
+  } else {
+    (sums.photons(gate) - sums.background().photons) / F64(sums.shots)
+  }
+}
+
+// The same light before it met the filter.
+spec fn light_before(tally: Tally, filter: Filter, gate: Gate, gain: F64?) -> F64 {
+  light_behind(tally.through(filter), gate, gain) * F64(filter.attenuation)
+}
+
+spec fn exposure_of(tally: Tally, filter: Filter) -> F64 {
+  F64(tally.through(filter).shots) / F64(filter.attenuation)
+}
+
+// Those of these filters that some shots came through, and that measured this gate.
+spec fn sound_filters(filters: [Filter], tally: Tally, gate: Gate, gain: F64?) -> [Filter] {
+  filters.filter(filter => {
+    tally.through(filter).shots > 0 and is_sound(tally.through(filter), gate, gain)
+  })
+}
+
+// Each filter's light is corrected for that filter before any are averaged.
+spec fn joined_light(tally: Tally, gate: Gate, gain: F64?) -> F64 {
+  filters = sound_filters(Filter.all, tally, gate, gain)
+  filters.sum(filter => light_before(tally, filter, gate, gain) * exposure_of(tally, filter))
+    / filters.sum(filter => exposure_of(tally, filter))
+}
+
+spec fn is_right_reading(reading: Reading, tally: Tally, gate: Gate, gain: F64?) -> Bool {
+  is_all_sound = every filter: Filter {
+    if tally.through(filter).shots > 0 { is_sound(tally.through(filter), gate, gain) }
+  }
+
+  (reading is :measured(_))
+      == (is_all_sound and any filter: Filter { tally.through(filter).shots > 0 })
+    and if reading.echo() is some(echo) { identical(echo.photons, joined_light(tally, gate, gain)) }
+}
+
+// Whether these heights are every gate from the ground up, each with the right reading.
+spec fn is_joined_from(heights: [Height], tally: Tally, gain: F64?) -> Bool {
+  heights.size == echo_gates and every at, height in heights {
+    height.gate == background_gates + at
+      and is_right_reading(height.reading, tally, height.gate, gain)
+  }
+}
+
 // Returns a reading for each gate from the ground up. Without a gain, only the counter is used.
 pub fn join(tally: Tally, gain: F64?) -> List<Height> {
-  used = Filter.all.filter(filter => tally.through(filter).shots > 0)
-  backgrounds = used.map(filter => (filter, tally.through(filter).background()))
+  claim is_joined_from(result, tally, gain)
+
+  backgrounds = Filter.all.map(filter => tally.through(filter).background())
   List.filled_by(echo_gates, index => {
     gate = background_gates + index
-    measurements = backgrounds.map(((filter, background)) => {
-      correct(measure(tally.through(filter), background, gate, gain), filter)
-    })
-
-    Height { gate, reading: reading_from(measurements, air.clear_echo(gate)) }
+    Height { gate, reading: reading_at(tally, backgrounds, gate, gain) }
   })
+}
+
+fn reading_at(tally: Tally, backgrounds: [Background], gate: EchoGate, gain: F64?) -> Reading {
+  proved require backgrounds.size == filter_count and every filter: Filter {
+    identical(backgrounds[Int(filter)], tally.through(filter).background())
+  }
+
+  claim is_right_reading(result, tally, gate, gain)
+
+  var echoes = List<Echo>(), lower_bounds = List<F64>()
+  for at, filter in Filter.all {
+    invariant are_corrected(
+      echoes,
+      sound_filters(Filter.all[..at], tally, gate, gain),
+      tally,
+      gate,
+      gain,
+    )
+    invariant lower_bounds.is_empty() == every done in Filter.all[..at] {
+      if tally.through(done).shots > 0 { is_sound(tally.through(done), gate, gain) }
+    }
+
+    invariant (echoes.is_empty() and lower_bounds.is_empty())
+      == every done in Filter.all[..at] { tally.through(done).shots == 0 }
+
+    sums = tally.through(filter)
+    if sums.shots == 0 { continue }
+    match correct(measure(sums, backgrounds[Int(filter)], gate, gain), filter) {
+      :exactly(echo) => echoes.push(echo)
+      :at_least(photons) => lower_bounds.push(photons)
+    }
+  }
+
+  proof same_totals(echoes, sound_filters(Filter.all, tally, gate, gain), tally, gate, gain)
+  reading_from(echoes, lower_bounds, air.clear_echo(gate))
+}
+
+// Each echo is the light behind its own filter, corrected for that filter.
+spec fn are_corrected(
+  echoes: [Echo],
+  filters: [Filter],
+  tally: Tally,
+  gate: Gate,
+  gain: F64?,
+) -> Bool {
+  echoes.size == filters.size and every at, filter in filters {
+    identical(echoes[at].photons, light_before(tally, filter, gate, gain))
+      and identical(echoes[at].exposure, exposure_of(tally, filter))
+  }
+}
+
+proof fn same_totals(echoes: [Echo], filters: [Filter], tally: Tally, gate: Gate, gain: F64?) {
+  require are_corrected(echoes, filters, tally, gate, gain)
+  claim identical(
+    echoes.sum(echo => echo.exposure),
+    filters.sum(filter => exposure_of(tally, filter)),
+  )
+  claim identical(
+    echoes.sum(echo => echo.photons * echo.exposure),
+    filters.sum(filter => light_before(tally, filter, gate, gain) * exposure_of(tally, filter)),
+  )
+
+  if echoes.size > 0 {
+    same_totals(echoes[..echoes.size - 1], filters[..filters.size - 1], tally, gate, gain)
+  }
 }
 
 // The light that reached the detector, behind a filter. It has a type of its own so that it can't
@@ -120,15 +237,7 @@ fn correct(detected: Detected, filter: Filter) -> Measurement {
   }
 }
 
-fn reading_from(measurements: [Measurement], clear_echo: F64) -> Reading {
-  var echoes = List<Echo>(), lower_bounds = List<F64>()
-  for measurement in measurements {
-    match measurement {
-      :exactly(echo) => echoes.push(echo)
-      :at_least(photons) => lower_bounds.push(photons)
-    }
-  }
-
+fn reading_from(echoes: [Echo], lower_bounds: [F64], clear_echo: F64) -> Reading {
   match (average(echoes), lower_bounds.max()) {
     (some(echo), none) => :measured(echo)
     (none, none) => :unmeasured

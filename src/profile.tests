@@ -1,4 +1,5 @@
 import ./fit { best_fit }
+import ./hardware { Frame, gate_count }
 import ./helpers { Sample, observe, record_shots }
 import ./simulator/optics { light_at }
 import ./simulator/sky { parse }
@@ -65,4 +66,28 @@ test "the profile is the true echo, within its stated errors and the gain's" {
   }
 
   expect 0.8 < squared_errors / F64(echo_gates) < 1.2
+}
+
+// What one filter's shots put in the analog channel: skylight in every gate, and an echo as well.
+type Codes = u16 where it <= 1900
+data Exposure { shots: FewShots, skylight: Codes, echo: Codes }
+
+test "the profile is never brighter or dimmer than every filter says" (exposures: [Exposure; 4]) {
+  var tally = Tally(), opinions = List<F64>()
+  for at, exposure in exposures {
+    var frame = Frame { filter: Filter.all[at], analog: [100 + exposure.skylight; gate_count] }
+    frame.analog[test_gate] += exposure.echo
+    frame.counts[test_gate] = 30
+    for _ in 0..exposure.shots {
+      frame.shot = tally.fired + 1
+      tally.record(frame)
+      opinions.push(F64(exposure.echo) / 2.0 * [1.0, 6.0, 36.0, 216.0][at])
+    }
+  }
+
+  expect (tally.reading() is :unmeasured) == opinions.is_empty()
+  if tally.reading().echo() is some(echo) {
+    expect opinions.any(photons => photons <= echo.photons + 1e-6)
+    expect opinions.any(photons => photons >= echo.photons - 1e-6)
+  }
 }
