@@ -25,6 +25,12 @@ spec fn is_unsaturated(sums: Sums, gate: Gate) -> Bool {
   sums.peak_count[gate] < 30 and sums.peak_analog[gate] < 4095
 }
 
+// The analog echo over the counted echo, at these gates and no others.
+spec fn gain_at(sums: Sums, gates: [Gate]) -> F64 {
+  gates.sum(gate => F64(sums.analog[gate]) - sums.background().analog)
+    / gates.sum(gate => sums.photons(gate) - sums.background().photons)
+}
+
 // The gain belongs to the detector, so it's the same behind every filter. Each filter's sums are
 // fitted separately, and the fit with the most photons behind it is used.
 pub fn best_fit(tally: Tally) -> Fit? {
@@ -32,10 +38,18 @@ pub fn best_fit(tally: Tally) -> Fit? {
     every gate in fit.gates { is_unsaturated(tally.through(fit.filter), gate) }
   }
 
+  claim if result is some(fit) {
+    identical(fit.gain, gain_at(tally.through(fit.filter), fit.gates))
+  }
+
   Filter.all.filter_map(filter => fit_through(tally, filter)).max_by(fit => fit.photons)
 }
 
 fn fit_through(tally: Tally, filter: Filter) -> Fit? {
+  claim if result is some(fit) {
+    fit.filter == filter and identical(fit.gain, gain_at(tally.through(filter), fit.gates))
+  }
+
   sums = tally.through(filter)
   background = sums.background()
   gates = sound_gates(sums, background)
@@ -63,11 +77,6 @@ fn sound_gates(sums: Sums, background: Background) -> List<Gate> {
 fn total_echo(sums: Sums, background: Background, gates: [Gate]) -> (F64, F64) {
   proved require every gate in gates { is_unsaturated(sums, gate) }
 
-  var codes = 0.0, photons = 0.0
-  for gate in gates {
-    codes += F64(sums.analog[gate]) - background.analog
-    photons += sums.photons(gate) - background.photons
-  }
-
-  (codes, photons)
+  codes = gates.sum(gate => F64(sums.analog[gate]) - background.analog)
+  (codes, gates.sum(gate => sums.photons(gate) - background.photons))
 }

@@ -26,12 +26,22 @@ pub type Finding =
 
 // Returns a finding for each height.
 pub fn classify(heights: [Height]) -> List<Finding> {
+  // A finding that was skipped or repeated would shift every layer above it.
+  claim result.size == heights.size
+
   var climb = Climb {}
-  for stretch in heights.chunks_by(height => height.reading is :measured(_)) {
+  stretches = heights.chunks_by(height => height.reading is :measured(_))
+  for index, stretch in stretches {
+    invariant climb.findings.size == stretches[..index].sum(each => each.size)
+
     if stretch[0].reading is :measured(_) {
       climb.through_measured(stretch)
     } else {
-      for height in stretch { climb.through_saturated(height) }
+      for at, height in stretch {
+        invariant climb.findings.size == stretches[..index].sum(each => each.size) + at
+
+        climb.through_saturated(height)
+      }
     }
   }
 
@@ -51,6 +61,8 @@ type Climb {
 // Such a height was measured by only some of the shots, so it doesn't say how much the rest were
 // dimmed, and it can't be compared with its neighbors.
 fn Climb.through_saturated(edit self, height: Height) {
+  claim @findings.size == old @findings.size + 1
+
   if height.reading is :unmeasured {
     @findings.push(:unseen)
   } else if height.reading.echo() is some(echo) {
@@ -62,10 +74,15 @@ fn Climb.through_saturated(edit self, height: Height) {
 }
 
 fn Climb.through_measured(edit self, stretch: [Height]) {
+  claim @findings.size == old @findings.size + stretch.size
+
   echoes = stretch.filter_map(height => height.reading.echo())
   points = List.filled_by(stretch.size, at => level_of(stretch[at].gate, echoes[at]))
   segments = find_segments(points)
   for index, segment in segments {
+    invariant @findings.size
+      == old @findings.size + if index == 0 { 0 } else { segments[index - 1].end }
+
     has_particles = outshines_a_neighbor(segments, index)
       or segment.mean.at_least() > @clear_level * (1.0 + tolerance)
 
@@ -73,6 +90,8 @@ fn Climb.through_measured(edit self, stretch: [Height]) {
     layer_end = if has_particles { end_of_echo(segment, points) } else { segment.start }
     seen_end = if has_particles { @end_of_excess(segments, index, points) } else { segment.end }
     for at in segment.start..segment.end {
+      invariant @findings.size == old @findings.size + at
+
       gate = stretch[at].gate
       if at < min(layer_end, seen_end) {
         @add_particles(gate, echoes[at], segment.mean)

@@ -87,12 +87,24 @@ inline fn contrast(a: Mean, b: Mean, common_level: F64) -> F64 {
 // The points from `start` up to `end`, which isn't included.
 pub data Segment { start: Int, end: Int, mean: Mean }
 
+// The segments go from 0 to `end`, with no gap or overlap, and none is empty.
+pub spec fn tile(segments: [Segment], end: Int) -> Bool {
+  (segments.last()?.end else 0) == end and every at, segment in segments {
+    0 <= segment.start < segment.end <= end
+      and segment.start == if at == 0 { 0 } else { segments[at - 1].end }
+  }
+}
+
 // Returns segments that cover the points in order. Each one's level differs from its neighbors'.
 pub fn find_segments(points: [Mean]) -> List<Segment> {
+  claim tile(result, points.size)
+
   var segments = List<Segment>()
   split(points, 0, edit segments)
   merge_alike(edit segments)
   for at in 1..segments.size {
+    invariant tile(segments, points.size)
+
     settle_edge(points, edit segments[at - 1], edit segments[at])
   }
 
@@ -102,6 +114,9 @@ pub fn find_segments(points: [Mean]) -> List<Segment> {
 
 // Cuts out the interval that stands out most from the rest, and does the same within each part.
 fn split(points: [Mean], offset: Int, edit segments: List<Segment>) {
+  proved require tile(segments, offset)
+  claim tile(segments, offset + points.size)
+
   if points.is_empty() { return }
   var from = List.filled(points.size + 1, no_points)
   for at, point in reverse points { from[at] = from[at + 1].plus(point) }
@@ -109,9 +124,13 @@ fn split(points: [Mean], offset: Int, edit segments: List<Segment>) {
   common_level = from[0].level()
   var best = significance * significance, cut: (Int, Int)? = none, before = no_points
   for start in 1..points.size {
+    invariant if cut is some((low, high)) { 0 < low < high <= points.size }
+
     before = before.plus(points[start - 1])
     var inside = no_points
     for end in start + 1..=points.size {
+      invariant if cut is some((low, high)) { 0 < low < high <= points.size }
+
       inside = inside.plus(points[end - 1])
       score = contrast(inside, before.plus(from[end]), common_level)
       if score > best { (best, cut) = (score, (start, end)) }
@@ -127,9 +146,18 @@ fn split(points: [Mean], offset: Int, edit segments: List<Segment>) {
   }
 }
 
+spec fn are_neighbors(lower: Segment, upper: Segment) -> Bool {
+  lower.start < lower.end and lower.end == upper.start and upper.start < upper.end
+}
+
 // Moves an edge to where it best parts its two segments. It was first placed by a cut that had the
 // whole series on one side, and that can miss by a point or two.
 fn settle_edge(points: [Mean], edit lower: Segment, edit upper: Segment) {
+  proved require are_neighbors(lower, upper)
+  claim are_neighbors(lower, upper)
+    and lower.start == old lower.start
+    and upper.end == old upper.end
+
   common_level = lower.mean.plus(upper.mean).level()
   for edge in lower.start + 1..upper.end {
     below = Mean.of_all(points[lower.start..edge])
@@ -154,7 +182,15 @@ fn suits_the_points(points: [Mean], lower: Segment, upper: Segment, edge: Int) -
 
 // Joins neighbors that don't differ, the most alike first.
 fn merge_alike(edit segments: List<Segment>) {
+  claim every end: Int {
+    if tile(old segments, end) { tile(segments, end) }
+  }
+
   while segments.size > 1 {
+    invariant every end: Int {
+      if tile(old segments, end) { tile(segments, end) }
+    }
+
     steps = List.filled_by(segments.size - 1, at => step(segments[at].mean, segments[at + 1].mean))
     at = steps.find_min_by(size => size) else panic("two segments have a step between them")
     if steps[at] >= 1.0 { return }
