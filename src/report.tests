@@ -57,3 +57,33 @@ test "a band in shadow has its own row, and hides the top of the layer under it"
     "     0     300        0     980  faint layer, 2.0 times the air's echo, top not seen",
   ]
 }
+
+type RunGates = Int where 1 <= it <= 200
+type Runs = List<(RunGates, Kind)> where it.size <= 8
+
+table example_of(kind: Kind) -> (Finding, Str) {
+  :clear       => (:clear, "clear")
+  :faint_layer => (:faint_layer(2.0), "faint")
+  :cloud       => (:cloud, "cloud")
+  :unseen      => (:unseen, "unseen")
+  :shadowed    => (:shadowed, "unseen")
+}
+
+test "the table reads back as the findings, in meters and in feet" (runs: Runs, rest: Kind) {
+  kinds = runs.flat_map(((gates, kind)) => List.filled(gates, kind)) + List.filled(700, rest)
+  printed = layer_table(kinds[..700].map(kind => example_of(kind).0))
+
+  // There's a word for each 30 m, and one more for all that's out of range.
+  var words = List<Text>()
+  for row in reverse printed.replace(",", "").replace("and up", "18030").lines()[1..] {
+    cells = row.words().list()
+    [base, top, base_feet, top_feet] =
+      cells[..4].filter_map(cell => cell.to_int()) else panic("{row}")
+    expect base == 30 * words.size and top > base
+    expect (F64(base_feet) - F64(base) / 0.3048).abs() <= 5.0
+    expect top == 18_030 or (F64(top_feet) - F64(top) / 0.3048).abs() <= 5.0
+    words.grow_to(top / 30, cells[4])
+  }
+
+  expect words == kinds[..600].map(kind => "{example_of(kind).1}") + ["unseen"]
+}
