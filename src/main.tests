@@ -70,3 +70,11 @@ test "thin ash inside a plume isn't reported as a clear slot" with scenarios {
     expect text.contains("5,820   6,990   19,090  22,930  unseen, in a layer's shadow\n")
   })
 }
+
+test "the error in a short run's gain doesn't leave a clear slot in a plume" with scenarios {
+  with_tool(() => {
+    plume = "ash 660..1620 depth 1.7\nash 1620..2250 depth 0.039\nash 2250..3150 depth 2"
+    text = run_command("--shots 100", input: plume).stdout
+    expect text.contains("in a layer's shadow\n") and text.count("clear") == 1
+  })
+}
