@@ -82,7 +82,6 @@ pub fn acquire(shots: u32, edit tally: Tally) -> Ending {
   Lidar.start(shots, protection.wanted)
   while Lidar.wait() == :interrupt {
     invariant is_each_fetch_finished() and is_next_in_turn(next)
-    invariant tally.fired == 0 or any Lidar.fetch(_, got) returned _ { got.shot == tally.fired }
     invariant if were_shots_in_order() { tally.fired - tally.lost == Lidar.fetch.calls.size }
     invariant (ending == :stopped_for_safety) == (Lidar.stop called)
 

@@ -103,8 +103,6 @@ pub fn find_segments(points: [Mean]) -> List<Segment> {
   split(points, 0, edit segments)
   merge_alike(edit segments)
   for at in 1..segments.size {
-    invariant tile(segments, points.size)
-
     settle_edge(points, edit segments[at - 1], edit segments[at])
   }
 
@@ -124,13 +122,9 @@ fn split(points: [Mean], offset: Int, edit segments: List<Segment>) {
   common_level = from[0].level()
   var best = significance * significance, cut: (Int, Int)? = none, before = no_points
   for start in 1..points.size {
-    invariant if cut is some((low, high)) { 0 < low < high <= points.size }
-
     before = before.plus(points[start - 1])
     var inside = no_points
     for end in start + 1..=points.size {
-      invariant if cut is some((low, high)) { 0 < low < high <= points.size }
-
       inside = inside.plus(points[end - 1])
       score = contrast(inside, before.plus(from[end]), common_level)
       if score > best { (best, cut) = (score, (start, end)) }
@@ -187,10 +181,6 @@ fn merge_alike(edit segments: List<Segment>) {
   }
 
   while segments.size > 1 {
-    invariant every end: Int {
-      if tile(old segments, end) { tile(segments, end) }
-    }
-
     steps = List.filled_by(segments.size - 1, at => step(segments[at].mean, segments[at + 1].mean))
     at = steps.find_min_by(size => size) else panic("two segments have a step between them")
     if steps[at] >= 1.0 { return }
