@@ -27,7 +27,7 @@
 - The fit uses heights with at least 3 photons a shot, and needs 10,000 photons through one filter. Without a fit, no height is taken from the analog channel.
 - Each filter's shots count in the profile for the light that they gathered, so it mostly shows the sky as the lightest filter saw it.
 - A layer has to stand out by six standard errors and by 5%. It's called cloud from a backscatter of 0.1 per km and steradian.
-- If a layer's top doesn't show, it's reported as far up as it stands out most, and the heights above that are unseen.
+- If a layer's top doesn't show, it's reported as far up as it stands out most. If that leaves 300 m or more, those heights are unseen.
 - A layer directly under any unseen band, including one in shadow, is marked "top not seen".
 - In a run too short to fit the channels, the lowest heights often can't be measured. Above such a height, a band between layers is in shadow if it's 270 m deep or more.
 - A layer between 18 and 21 km has no row in the report, but counts as a layer above a band that may be in shadow.
