@@ -78,3 +78,18 @@ test "the error in a short run's gain doesn't leave a clear slot in a plume" wit
     expect text.contains("in a layer's shadow\n") and text.count("clear") == 1
   })
 }
+
+test "ash that's only there while a filter is in isn't reported as clear" with scenarios {
+  with_tool(() => {
+    sky = "cloud 600..700 depth 0.3 shots 1500..2000\nash 1500..2100 depth 0.15 shots 1500..2000"
+    text = run_command("--shots 2000", input: sky).stdout
+    expect text.contains("1,500   2,100    4,920   6,890  faint layer")
+  })
+}
+
+test "a plume that brings in a filter as it arrives is reported to its top" with scenarios {
+  with_tool(() => {
+    text = run_command("--shots 2000", input: "ash 300..3000 depth 1.5 shots 1600..2000").stdout
+    expect text.contains("300   3,000      980   9,840  faint layer")
+  })
+}
