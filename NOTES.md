@@ -15,6 +15,7 @@
 6. Layers are reported at their true heights, and an empty sky has none.
 7. A long run takes no more memory than a short one.
 8. Between faint layers of ash, 300 m or more of ash that's twice as bright as the air is never reported as clear.
+9. A layer that one filter's shots show isn't reported as clear because the others saw an empty sky, apart from under 300 m at its edges.
 
 ## Other rules
 - If cloud overwhelms even the darkest filter, the laser is stopped, and the report is made from the shots so far.
@@ -25,7 +26,7 @@
 - A shot that clips is still accepted. Its clipped heights are taken from the darker filters, and are reported as cloud if none of those measured them.
 - The counter is saturated at 30 counts in a gate, and the analog channel at code 4,095.
 - The fit uses heights with at least 3 photons a shot, and needs 10,000 photons through one filter. Without a fit, no height is taken from the analog channel.
-- Each filter's shots count in the profile for the light that they gathered, so it mostly shows the sky as the lightest filter saw it.
+- Each filter's shots count in the profile for the light that they gathered, so it mostly shows the sky as the lightest filter saw it. If a filter saw another sky, by six standard errors and 5% over any 300 m, the report also has that filter's own layers and shadows, and `--profile` doesn't.
 - A layer has to stand out by six standard errors and by 5%. It's called cloud from a backscatter of 0.1 per km and steradian.
 - If a layer's top doesn't show, it's reported as far up as it stands out most. If that leaves 300 m or more, those heights are unseen.
 - A layer directly under any unseen band, including one in shadow, is marked "top not seen".

@@ -15,7 +15,7 @@ const cloud_backscatter = 1e-4
 const least_lidar_ratio = 15.0
 
 // Air is only called clear if a layer this deep, with twice the echo, would have been found in it.
-const faint_layer_gates = 10
+pub const faint_layer_gates = 10
 
 pub type Finding =
   | clear
@@ -23,6 +23,8 @@ pub type Finding =
   | cloud
   | unseen
   | shadowed  // it looks clear, but shadows.stet found that it could be thin ash
+
+pub fn Finding.is_layer(self) -> Bool { self is :faint_layer(_) | :cloud }
 
 // Returns a finding for each height.
 pub fn classify(heights: [Height]) -> List<Finding> {

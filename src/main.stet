@@ -6,6 +6,7 @@ import ./fit
 import ./hardware { Lidar }
 import ./layers
 import ./opacity
+import ./passing
 import ./profile
 import ./report
 import ./shadows
@@ -49,7 +50,17 @@ fn main() -> u8 {
 
   // That profile is the one that's printed, or searched for layers.
   claim before report.profile_csv(printed) { is_the_joined_profile(printed) }
-  claim before layers.classify(searched) { is_the_joined_profile(searched) }
+  claim before passing.add_layers(found, _, _, _) {
+    last layers.classify(searched) returned findings
+      and is_the_joined_profile(searched)
+      and identical(found, findings)
+  }
+
+  // Any other that's searched is one filter's own.
+  claim before layers.classify(searched) {
+    is_the_joined_profile(searched)
+      or (last profile.through returned own and identical(searched, own))
+  }
 
   // The report never calls air clear that the beam didn't light.
   claim before report.layer_table(reported) {
@@ -74,7 +85,8 @@ fn main() -> u8 {
   output = if options.profile {
     report.profile_csv(heights)
   } else {
-    shaded = shadows.mark(layers.classify(heights), heights, best_fit?.gain_error() else 0.0)
+    found = passing.add_layers(layers.classify(heights), heights, tally, best_fit)
+    shaded = shadows.mark(found, heights, best_fit?.gain_error() else 0.0)
     findings = opacity.hide_unlit(shaded, heights)
     report.run_summary(tally, best_fit, ending) + "\n" + report.layer_table(findings)
   }

@@ -93,3 +93,12 @@ test "a plume that brings in a filter as it arrives is reported to its top" with
     expect text.contains("300   3,000      980   9,840  faint layer")
   })
 }
+
+test "thin ash inside a plume that comes with a filter isn't a clear slot" with scenarios {
+  with_tool(() => {
+    plume = ["300..800 depth 0.6", "800..1400 depth 0.045", "1400..1900 depth 0.3"]
+    sky = plume.map(layer => "ash {layer} shots 1500..2000").join("\n")
+    text = run_command("--shots 2000", input: sky).stdout
+    expect text.contains("in a layer's shadow\n") and text.count("clear") == 2
+  })
+}

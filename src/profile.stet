@@ -24,7 +24,10 @@ pub type Echo {
   pub readonly uses_analog: Bool,
 }
 
-pub fn Echo.standard_error(self) -> F64 { (max(@photons, 0.0) / @exposure + @noise).sqrt() }
+// Returns the variance that the echo would have if its true size were this.
+pub fn Echo.variance_at(self, photons: F64) -> F64 { max(photons, 0.0) / @exposure + @noise }
+
+pub fn Echo.standard_error(self) -> F64 { @variance_at(@photons).sqrt() }
 
 pub type Reading =
   | measured(Echo)  // by every accepted shot
@@ -101,6 +104,19 @@ spec fn is_joined_from(heights: [Height], tally: Tally, gain: F64?) -> Bool {
 
 // Returns a reading for each gate from the ground up. Without a gain, only the counter is used.
 pub fn join(tally: Tally, gain: F64?) -> List<Height> {
+  claim is_joined_from(result, tally, gain)
+
+  read_heights(tally, gain)
+}
+
+// Returns the profile that one filter's shots give by themselves.
+pub fn through(tally: Tally, filter: Filter, gain: F64?) -> List<Height> {
+  claim is_joined_from(result, tally.only(filter), gain)
+
+  read_heights(tally.only(filter), gain)
+}
+
+fn read_heights(tally: Tally, gain: F64?) -> List<Height> {
   claim is_joined_from(result, tally, gain)
 
   backgrounds = Filter.all.map(filter => tally.through(filter).background())

@@ -70,9 +70,7 @@ fn is_between_layers(band: Band, findings: [Finding]) -> Bool {
   has_layer(findings[..band.start]) and has_layer(findings[band.end..])
 }
 
-fn has_layer(findings: [Finding]) -> Bool {
-  findings.any(finding => finding is :faint_layer(_) | :cloud)
-}
+fn has_layer(findings: [Finding]) -> Bool { findings.any(finding => finding.is_layer()) }
 
 fn outshines_clean_air(points: [Mean], light: F64) -> Bool {
   light <= 0.0 or Mean.of_all(points).level() >= suspect_brightness * light

@@ -18,6 +18,16 @@ pub fn Tally.new() -> Tally { Tally { by_filter: [Sums(); filter_count] } }
 
 pub fn Tally.through(self, filter: Filter) -> read Sums { @by_filter[Int(filter)] }
 
+// Returns the tally of a run that had only this filter's shots.
+pub fn Tally.only(self, filter: Filter) -> Tally {
+  claim identical(result.through(filter), @through(filter))
+  claim every other: Filter { other == filter or result.through(other).shots == 0 }
+
+  var by_filter = [Sums(); filter_count]
+  by_filter[Int(filter)] = @through(filter)
+  Tally { by_filter, fired: @through(filter).shots }
+}
+
 pub fn Tally.accepted(self) -> Int { @by_filter.sum(each => Int(each.shots)) }
 
 pub fn Tally.record(edit self, frame: Frame) {
