@@ -102,3 +102,19 @@ test "thin ash inside a plume that comes with a filter isn't a clear slot" with 
     expect text.contains("in a layer's shadow\n") and text.count("clear") == 2
   })
 }
+
+test "the dim upper part of an opaque cloud isn't reported as clear" with scenarios {
+  with_tool(() => {
+    sky = "cloud 767..1054 depth 3.02\ncloud 1054..1917 depth 0.429\ndaylight 1"
+    text = run_command("--shots 1000 --seed 452", input: sky).stdout
+    expect text.contains("2,460  clear\n") and text.count("clear") == 1
+  })
+}
+
+test "nor is a layer on an opaque cloud that's too bright to measure" with scenarios {
+  with_tool(() => {
+    sky = "cloud 117..150 depth 3.19\ncloud 150..1018 depth 0.447\ndaylight 0.1"
+    text = run_command("--shots 300 --seed 3405", input: sky).stdout
+    expect text.contains("300  clear\n") and text.count("clear") == 1
+  })
+}
