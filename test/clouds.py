@@ -33,6 +33,16 @@ def ash_on_an_opaque_cloud_is_not_clear(rng, look):
     expect_nothing_clear_above(look(f"{cloud}ash {top}..{top + meters} depth {depth}\n", shots=5000), top)
 
 
+def a_bright_layer_on_an_opaque_cloud_is_not_clear(rng, look):
+    """Its echo is as strong as clean air's would be above a thinner cloud, and noise hides its fading."""
+    base = int(2500 * rng.random() ** 2)
+    top, meters = base + rng.randint(10, 500), rng.randint(1000, 5000)
+    material, lidar_ratio = rng.choice([("ash", 50), ("cloud", 18), ("cloud", 18)])
+    depth = rng.uniform(12, 40) * air_backscatter(top) * lidar_ratio * meters
+    sky = f"cloud {base}..{top} depth {rng.uniform(3, 3.1)}\n{material} {top}..{top + meters} depth {depth}\n"
+    expect_nothing_clear_above(look(sky, shots=rng.choice([300, 1000])), top)
+
+
 def air_above_an_opaque_cloud_over_another_layer_is_unseen(rng, look):
     lower_base = rng.randint(0, 3000)
     lower_top = lower_base + rng.randint(100, 600)
@@ -63,3 +73,6 @@ for seed in range(30):
     try_rule(air_above_an_opaque_cloud_over_another_layer_is_unseen, seed)
     try_rule(air_above_an_opaque_cloud_that_thickens_is_unseen, seed)
     try_rule(air_above_a_thin_cloud_is_clear, seed)
+
+for seed in range(200):
+    try_rule(a_bright_layer_on_an_opaque_cloud_is_not_clear, seed)
