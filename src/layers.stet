@@ -130,7 +130,9 @@ fn Climb.least_backscatter(self, gate: Gate, mean: Mean) -> F64 {
   max(mean.at_least() / @clear_level - 1.0, 0.0) * air.backscatter(gate)
 }
 
-pub fn level_of(gate: Gate, echo: Echo) -> Mean {
+pub fn level_at(height: Height) -> Mean? { level_of(height.gate, try height.reading.echo()) }
+
+fn level_of(gate: Gate, echo: Echo) -> Mean {
   clear = air.clear_echo(gate)
   noise = echo.noise / clear.powi(2)
 

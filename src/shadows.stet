@@ -2,10 +2,10 @@
 //
 // Thin ash above dense ash can return the same echo as clean air above thin cloud. layers.stet
 // allows for the least that a layer could dim the beam, and this supposes that it's ash.
-import ./air
 import ./bands { Band, group }
-import ./hardware { Gate, gate_meters }
-import ./layers { Finding, level_of }
+import ./beam { Beam, allowed_errors }
+import ./hardware { gate_meters }
+import ./layers { Finding, level_at }
 import ./profile { Height }
 import ./segments { Mean }
 
@@ -17,13 +17,6 @@ const suspect_brightness = 1.5
 
 // Ash that's 300 m deep fills this many gates, wherever it begins.
 const thin_ash_gates = 300 / gate_meters - 1
-
-// Ash's echo may come out this many standard errors low, and the beam's light as many high.
-const allowed_errors = 3.0
-
-// Some error in a beam's light doesn't shrink as shots are added. This allowance for it, as a
-// fraction of the light that was lost, comes from trying random plumes.
-const lasting_error = 0.003
 
 spec fn has_layers_around(findings: [Finding], at: Int) -> Bool {
   (any below in 0..at { findings[below] is :faint_layer(_) | :cloud })
@@ -48,7 +41,7 @@ pub fn mark(findings: [Finding], heights: [Height], gain_error: F64) -> List<Fin
   }
 
   // Thin ash that isn't reported as a layer dims the beam too, and only the second allows for it.
-  var past_layers = Beam {}, past_all = Beam {}
+  var past_layers = Beam(ash_lidar_ratio), past_all = Beam(ash_lidar_ratio)
   var marked = copy findings
   for band in group(findings) {
     stretch = heights[band.start..band.end]
@@ -86,36 +79,3 @@ fn may_hold_thin_ash(points: [Mean], least_light: F64) -> Bool {
 
   false
 }
-
-// The fraction of the light that gets to a height and back, which is clean air's level there. It
-// goes below 0 if the echoes are more than ash could have sent.
-type Beam { light: F64 = 1.0, variance: F64 = 0.0 }
-
-// Takes whatever outshines clean air at these heights to be ash, and dims the beam by it.
-fn Beam.pass_through(edit self, stretch: [Height]) {
-  for height in stretch {
-    if level_at(height) is some(mean) {
-      loss = loss_per_level(height.gate)
-      @light -= loss * max(mean.level() - @light, 0.0)
-      @variance += loss.powi(2) * mean.variance_at(mean.level())
-    } else {
-      @light = min(@light, 0.0)  // Any amount of ash could be at a height that wasn't measured.
-    }
-  }
-}
-
-// Above nearly opaque ash, the light is a small difference between large numbers, so a slight error
-// in the echoes below is a large one in it.
-fn Beam.least_light(self, gain_error: F64) -> F64 {
-  lost = 1.0 - @light
-  error = (@variance + (gain_error * lost).powi(2)).sqrt()
-  @light - allowed_errors * error - lasting_error * lost
-}
-
-// Returns the light that's lost in a gate, for each unit by which its level is above clean air's.
-// Ash takes light in proportion to its echo, however much the beam has already been dimmed.
-fn loss_per_level(gate: Gate) -> F64 {
-  (2.0 * ash_lidar_ratio * air.backscatter(gate) * F64(gate_meters)).expm1()
-}
-
-fn level_at(height: Height) -> Mean? { level_of(height.gate, try height.reading.echo()) }

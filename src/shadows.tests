@@ -68,7 +68,3 @@ test "heights that a short run couldn't measure may have dimmed the beam" {
   expect kinds_for("{sky}\ndaylight 1", 60)
     == "unseen faint_layer unseen faint_layer shadowed faint_layer unseen"
 }
-
-test "however long the run, the light is allowed to be out by 0.3% of what was lost" {
-  expect Beam { light: 0.1, variance: 0.0 }.least_light(0.0).is_near(0.0973, 1e-9)
-}

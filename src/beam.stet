@@ -1,0 +1,50 @@
+// Works out how much light is left in the beam, from the echoes of the layers that it has passed.
+import ./air
+import ./hardware { Gate, gate_meters }
+import ./layers { level_at }
+import ./profile { Height }
+
+// An echo may come out this many standard errors low, and the beam's light as many high.
+pub const allowed_errors = 3.0
+
+// Some error in a beam's light doesn't shrink as shots are added. This allowance for it, as a
+// fraction of the light that was lost, comes from trying random plumes.
+const lasting_error = 0.003
+
+// `light` is the fraction that gets to a height and back, which is clean air's level there. It goes
+// below 0 if the echoes are more than such layers could have sent.
+pub type Beam {
+  // The light that the layers are supposed to take, for each unit that they send back.
+  lidar_ratio: F64,
+  pub readonly light: F64 = 1.0,
+  variance: F64 = 0.0,
+}
+
+pub fn Beam.new(lidar_ratio: F64) -> Beam { Beam { lidar_ratio } }
+
+// Takes whatever outshines clean air at these heights to be a layer, and dims the beam by it.
+pub fn Beam.pass_through(edit self, stretch: [Height]) {
+  for height in stretch {
+    if level_at(height) is some(mean) {
+      loss = @loss_per_level(height.gate)
+      @light -= loss * max(mean.level() - @light, 0.0)
+      @variance += loss.powi(2) * mean.variance_at(mean.level())
+    } else {
+      @light = min(@light, 0.0)  // Anything could be at a height that wasn't measured.
+    }
+  }
+}
+
+// Above a nearly opaque layer, the light is a small difference between large numbers, so a slight
+// error in the echoes below is a large one in it.
+pub fn Beam.least_light(self, gain_error: F64) -> F64 {
+  lost = 1.0 - @light
+  error = (@variance + (gain_error * lost).powi(2)).sqrt()
+  @light - allowed_errors * error - lasting_error * lost
+}
+
+// Returns the light that's lost in a gate, for each unit by which its level is above clean air's.
+// A layer takes light in proportion to its echo, however much the beam has already been dimmed.
+fn Beam.loss_per_level(self, gate: Gate) -> F64 {
+  (2.0 * @lidar_ratio * air.backscatter(gate) * F64(gate_meters)).expm1()
+}
