@@ -1,7 +1,7 @@
 # Notes
 
 ## Open questions
-- **How thick is an opaque cloud?** SPEC.md doesn't say, and with enough shots the air shows through any. For now it's an optical depth of 3 or more. Ash that lies on such a cloud makes it look thinner, so to keep rule 4, clean air also reads as unseen above a depth of about 1.8 in all.
+- **How thick is an opaque cloud?** SPEC.md doesn't say, and with enough shots the air shows through any. For now it's an optical depth of 3 or more. Ash that lies on such a cloud makes it look thinner, so to keep rule 4, clean air also reads as unseen above a depth of about 1.8 in all. That falls to 0.7 where the cloud's own echo can't settle it: if it's too bright to measure, or touches a faint layer.
 - **Should a layer that shows through an opaque cloud be reported?** For now it is, since it's really there. The air around it is unseen.
 - **Which wins where the shadow rule's 1.5 times would leave a false slot?** By itself it breaks rule 8, mostly in plumes of three or more layers, because the thin ash in a lower gap dims the beam too. For now rule 8 wins, by the second test that README.md gives, so a few bands that are under 1.5 times read as unseen.
 - **Should a band with no layer found above it ever be in shadow?** Very dense ash can hide the layer above altogether, and then thin ash just over it reads as clear. For now it stays clear, as the shadow rule needs a layer on each side.
@@ -29,6 +29,7 @@
 - Each filter's shots count in the profile for the light that they gathered, so it mostly shows the sky as the lightest filter saw it. If a filter saw another sky, by six standard errors and 5% over any 300 m, the report also has that filter's own layers and shadows, and `--profile` doesn't.
 - A layer has to stand out by six standard errors and by 5%. It's called cloud from a backscatter of 0.1 per km and steradian.
 - If a layer's top doesn't show, it's reported as far up as it stands out most. If that leaves 300 m or more, those heights are unseen.
+- In judging whether layers could be opaque, each is supposed to be cloud, which takes 18 units of light for each that it sends back. Where a faint layer and a cloud touch, both are supposed to be ash.
 - A layer directly under any unseen band, including one in shadow, is marked "top not seen".
 - In a run too short to fit the channels, the lowest heights often can't be measured. Above such a height, a band between layers is in shadow if it's 270 m deep or more.
 - A layer between 18 and 21 km has no row in the report, but counts as a layer above a band that may be in shadow.

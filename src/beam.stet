@@ -3,6 +3,11 @@ import ./air
 import ./hardware { Gate, gate_meters }
 import ./layers { level_at }
 import ./profile { Height }
+import ./segments { Mean }
+
+// A layer takes this much light from the beam, for each unit that it sends back.
+pub const ash_lidar_ratio = 50.0
+pub const cloud_lidar_ratio = 18.0
 
 // An echo may come out this many standard errors low, and the beam's light as many high.
 pub const allowed_errors = 3.0
@@ -13,26 +18,27 @@ const lasting_error = 0.003
 
 // `light` is the fraction that gets to a height and back, which is clean air's level there. It goes
 // below 0 if the echoes are more than such layers could have sent.
-pub type Beam {
-  // The light that the layers are supposed to take, for each unit that they send back.
-  lidar_ratio: F64,
-  pub readonly light: F64 = 1.0,
-  variance: F64 = 0.0,
-}
+pub type Beam { pub readonly light: F64 = 1.0, variance: F64 = 0.0 }
 
-pub fn Beam.new(lidar_ratio: F64) -> Beam { Beam { lidar_ratio } }
+pub fn Beam.new() -> Beam { Beam {} }
 
 // Takes whatever outshines clean air at these heights to be a layer, and dims the beam by it.
-pub fn Beam.pass_through(edit self, stretch: [Height]) {
+pub fn Beam.pass_through(edit self, stretch: [Height], lidar_ratio: F64) {
   for height in stretch {
     if level_at(height) is some(mean) {
-      loss = @loss_per_level(height.gate)
+      loss = loss_per_level(height.gate, lidar_ratio)
       @light -= loss * max(mean.level() - @light, 0.0)
       @variance += loss.powi(2) * mean.variance_at(mean.level())
     } else {
       @light = min(@light, 0.0)  // Anything could be at a height that wasn't measured.
     }
   }
+}
+
+// Clean air's echo shows how much light there really is, whatever the layers below were made of.
+pub fn Beam.measure(edit self, clean_air: Mean) {
+  @light = clean_air.level()
+  @variance = clean_air.variance_at(@light)
 }
 
 // Above a nearly opaque layer, the light is a small difference between large numbers, so a slight
@@ -45,6 +51,6 @@ pub fn Beam.least_light(self, gain_error: F64) -> F64 {
 
 // Returns the light that's lost in a gate, for each unit by which its level is above clean air's.
 // A layer takes light in proportion to its echo, however much the beam has already been dimmed.
-fn Beam.loss_per_level(self, gate: Gate) -> F64 {
-  (2.0 * @lidar_ratio * air.backscatter(gate) * F64(gate_meters)).expm1()
+fn loss_per_level(gate: Gate, lidar_ratio: F64) -> F64 {
+  (2.0 * lidar_ratio * air.backscatter(gate) * F64(gate_meters)).expm1()
 }

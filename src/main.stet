@@ -86,8 +86,9 @@ fn main() -> u8 {
     report.profile_csv(heights)
   } else {
     found = passing.add_layers(layers.classify(heights), heights, tally, best_fit)
-    shaded = shadows.mark(found, heights, best_fit?.gain_error() else 0.0)
-    findings = opacity.hide_unlit(shaded, heights)
+    gain_error = best_fit?.gain_error() else 0.0
+    shaded = shadows.mark(found, heights, gain_error)
+    findings = opacity.hide_unlit(opacity.hide_doubtful(shaded, heights, gain_error), heights)
     report.run_summary(tally, best_fit, ending) + "\n" + report.layer_table(findings)
   }
 

@@ -3,14 +3,20 @@
 // Some light gets through any cloud, and with enough shots it's an echo like any other. So whether
 // a cloud is opaque is judged by the fraction that comes back, and not by the noise.
 import ./air
-import ./bands { group }
+import ./bands { Band, group }
+import ./beam { Beam, ash_lidar_ratio, cloud_lidar_ratio }
 import ./hardware { gate_meters }
-import ./layers { Finding }
+import ./layers { Finding, level_at }
 import ./profile { Height }
+import ./segments { Mean }
 
 // A cloud is opaque from an optical depth of 3, which lets 0.25% of the light up and back. This is
 // ten times that, because ash that lies on the cloud makes the air there look better lit.
 const least_light = 0.025
+
+// If the cloud's own echo shows that it may be opaque, even a far brighter layer has to be ruled
+// out. One that could return this much would fade too fast to pass for air.
+const least_light_in_doubt = 0.25
 
 const window_gates = 300 / gate_meters
 
@@ -42,15 +48,18 @@ pub spec fn is_clear_only_in_light(findings: [Finding], heights: [Height]) -> Bo
   every start: Int, end: Int { not is_clear_but_dark(findings, heights, start, end) }
 }
 
+// No layer is hidden, and no height moves.
+spec fn only_hides_air(before: [Finding], after: [Finding]) -> Bool {
+  after.size == before.size and every at in 0..before.size {
+    identical(after[at], before[at]) or (before[at] is :clear and after[at] is :unseen)
+  }
+}
+
 // Returns the findings for these heights, with nothing clear from where the beam is spent.
 pub fn hide_unlit(findings: [Finding], heights: [Height]) -> List<Finding> {
   require findings.size == heights.size
 
-  // No layer is hidden, and no height moves.
-  claim result.size == findings.size
-  claim every at in 0..findings.size {
-    identical(result[at], findings[at]) or (findings[at] is :clear and result[at] is :unseen)
-  }
+  claim only_hides_air(findings, result)
 
   // Whatever was found, all the air that's left clear has light.
   claim is_clear_only_in_light(result, heights)
@@ -70,8 +79,11 @@ pub fn hide_unlit(findings: [Finding], heights: [Height]) -> List<Finding> {
     }
   }
 
+  hide_from(findings, first_unlit(findings, heights))
+}
+
+inline fn hide_from(findings: [Finding], ceiling: Int) -> List<Finding> {
   var hidden = copy findings
-  ceiling = first_unlit(findings, heights)
   for at in ceiling..findings.size {
     if findings[at] is :clear { hidden[at] = :unseen }
   }
@@ -122,4 +134,43 @@ fn is_lit(stretch: [Height]) -> Bool {
   stretch.all(height => height.reading is :measured(_))
     and stretch.sum(height => height.reading.echo()?.photons else 0.0)
       > least_light * stretch.sum(height => air.clear_echo(height.gate))
+}
+
+// A bright layer on an opaque cloud can return the same echo as clean air above a thinner one. But
+// only an opaque cloud sends back all that a cloud can. Returns the findings with nothing clear
+// from the first band that could be such a layer. `gain_error` is as in shadows.stet.
+pub fn hide_doubtful(findings: [Finding], heights: [Height], gain_error: F64) -> List<Finding> {
+  require findings.size == heights.size
+  claim only_hides_air(findings, result)
+
+  hide_from(findings, first_doubtful(findings, heights, gain_error))
+}
+
+fn first_doubtful(findings: [Finding], heights: [Height], gain_error: F64) -> Int {
+  require findings.size == heights.size
+  claim 0 <= result <= findings.size
+
+  var beam = Beam()
+  for band in group(findings) {
+    stretch = heights[band.start..band.end]
+    if findings[band.start].is_layer() {
+      // A filtered echo leaves out the shots that went through the gaps in a passing cloud.
+      beam.pass_through(
+        stretch.filter(height => height.reading is not :filtered(_)),
+        if touches_a_layer(band, findings) { ash_lidar_ratio } else { cloud_lidar_ratio },
+      )
+    } else if band.kind == :clear {
+      echo = Mean.of_all(stretch.filter_map(height => level_at(height)))
+      is_in_doubt = beam.least_light(gain_error) <= least_light
+      if is_in_doubt and echo.level() <= least_light_in_doubt { return band.start }
+      beam.measure(echo)
+    }
+  }
+
+  findings.size
+}
+
+// Where a faint layer meets a cloud, there's no telling how much of the cloud is really ash.
+fn touches_a_layer(band: Band, findings: [Finding]) -> Bool {
+  [band.start - 1, band.end].any(at => findings.get(at) is some(beside) and beside.is_layer())
 }

@@ -29,3 +29,29 @@ test "a layer that shows through an opaque cloud is still reported" {
   expect kinds_for("cloud 1500..2100 depth 3\nash 3000..3300 depth 0.5")
     == "clear cloud unseen faint_layer unseen"
 }
+
+fn is_doubted(sky: Str, shots: u32 = 3000) -> Bool {
+  tally = observe(sky, shots)
+  fit = best_fit(tally)
+  heights = join(tally, fit?.gain)
+  findings = classify(heights)
+  hide_doubtful(findings, heights, fit?.gain_error() else 0.0) != findings
+}
+
+test "a cloud's own echo tells an opaque one from a thinner one" {
+  expect is_doubted("cloud 1500..2100 depth 3")
+  expect not is_doubted("cloud 1500..2100 depth 1.5")
+}
+
+test "ash under an opaque cloud doesn't make it look thinner, whether or not they touch" {
+  expect is_doubted("ash 900..{each(1200, 1500)} depth 0.1\ncloud 1500..2100 depth 3")
+}
+
+test "above a cloud that can't be judged, a quarter of the light is enough" {
+  expect not is_doubted("cloud 60..90 depth 0.6", 100)
+  expect is_doubted("cloud 60..90 depth 0.8", 100)
+}
+
+test "the gaps in an opaque cloud aren't doubted, though they let little of the light through" {
+  expect not is_doubted("cloud 3000..3300 depth 9 shots 70..3000")
+}

@@ -3,14 +3,11 @@
 // Thin ash above dense ash can return the same echo as clean air above thin cloud. layers.stet
 // allows for the least that a layer could dim the beam, and this supposes that it's ash.
 import ./bands { Band, group }
-import ./beam { Beam, allowed_errors }
+import ./beam { Beam, allowed_errors, ash_lidar_ratio }
 import ./hardware { gate_meters }
 import ./layers { Finding, level_at }
 import ./profile { Height }
 import ./segments { Mean }
-
-// Ash takes this much light from the beam, for each unit that it sends back.
-const ash_lidar_ratio = 50.0
 
 // A band with this multiple of clean air's echo isn't called clear.
 const suspect_brightness = 1.5
@@ -41,12 +38,12 @@ pub fn mark(findings: [Finding], heights: [Height], gain_error: F64) -> List<Fin
   }
 
   // Thin ash that isn't reported as a layer dims the beam too, and only the second allows for it.
-  var past_layers = Beam(ash_lidar_ratio), past_all = Beam(ash_lidar_ratio)
+  var past_layers = Beam(), past_all = Beam()
   var marked = copy findings
   for band in group(findings) {
     stretch = heights[band.start..band.end]
-    if band.kind == :faint_layer { past_layers.pass_through(stretch) }
-    if band.kind != :cloud { past_all.pass_through(stretch) }
+    if band.kind == :faint_layer { past_layers.pass_through(stretch, ash_lidar_ratio) }
+    if band.kind != :cloud { past_all.pass_through(stretch, ash_lidar_ratio) }
     if band.kind != :clear or not is_between_layers(band, findings) { continue }
 
     points = stretch.filter_map(height => level_at(height))

@@ -40,6 +40,8 @@ def a_bright_layer_on_an_opaque_cloud_is_not_clear(rng, look):
     material, lidar_ratio = rng.choice([("ash", 50), ("cloud", 18), ("cloud", 18)])
     depth = rng.uniform(12, 40) * air_backscatter(top) * lidar_ratio * meters
     sky = f"cloud {base}..{top} depth {rng.uniform(3, 3.1)}\n{material} {top}..{top + meters} depth {depth}\n"
+    if base >= 300 and rng.random() < 0.5:
+        sky += f"ash {base - rng.randint(50, 300)}..{base} depth {rng.uniform(0.02, 0.3)}\n"
     expect_nothing_clear_above(look(sky, shots=rng.choice([300, 1000])), top)
 
 
