@@ -23,3 +23,7 @@ steady_layers, steady_seconds = timed(["ash 3000..6000 depth 0.2"])
 assert steady_layers == [(3000, 6000, "faint")]
 
 expect_quick(f"ash 3000..6000 depth 0.2 shots {shot}..{shot}" for shot in range(1, SHOTS + 1))
+
+# A sounding has many thin layers, and they're all there whenever anything else changes.
+sounding = [f"ash {base}..{base + 3} depth 0.0002" for base in range(3000, 6000, 3)]
+expect_quick(sounding + [f"cloud 0..30 depth 0 shots {shot}..{shot}" for shot in range(1, SHOTS, 4)])
