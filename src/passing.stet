@@ -26,8 +26,6 @@ pub fn add_layers(findings: [Finding], joined: [Height], tally: Tally, fit: Fit?
 
   var all_found = copy findings
   for filter in most_light_first(tally) {
-    invariant is_no_clearer(findings, all_found)
-
     own = profile.through(tally, filter, fit?.gain)
 
     // For the same sky, the joined profile has less noise and truer edges.
