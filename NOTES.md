@@ -1,16 +1,19 @@
 # Notes
 
 ## Open questions
+- **Should the air be clear above an opaque cloud that arrives and stays?** For now it is, since the owner settled that the report shows what a cloud's gaps revealed. But that can be very little, and out of date. With `cloud 600..900 depth 9 shots 100..10000` and `ash 4200..4800 depth 0.2 shots 5000..10000`, the first 99 shots make 750 to 10,050 m clear, which includes half of the cloud. It could be unseen if the cloud is still there at the end, or was for most of the run.
+- **Should air above any cloud need 25% of the light?** Rule 4 can still break where ash is mixed into a barely opaque cloud and a bright layer lies on it, since the echo is a thinner cloud's. `daylight 1`, `cloud 337..592 depth 3.01`, `ash 337..592 depth 0.26` and `cloud 592..3902 depth 1.935` leave 600 to 780 m clear with `--shots 1000 --seed 73`. Asking 25% would close that, and make clean air unseen above every cloud deeper than 0.7. For now it's left.
+- **Should a long run keep a fit that it had earlier?** One saturated shot takes a height out of the fit, so more shots can leave none. `ash 100..600 depth 1` is a faint layer under clear air after 100,000 shots, and cloud under unseen air after a million. For now there's only the fit at the end.
 - **How thick is an opaque cloud?** SPEC.md doesn't say, and with enough shots the air shows through any. For now it's an optical depth of 3 or more. Ash that lies on such a cloud makes it look thinner, so to keep rule 4, clean air also reads as unseen above a depth of about 1.8 in all. That falls to 0.7 where the cloud's own echo can't settle it: if it's too bright to measure, or touches a faint layer.
 - **Should a layer that shows through an opaque cloud be reported?** For now it is, since it's really there. The air around it is unseen.
 - **Which wins where the shadow rule's 1.5 times would leave a false slot?** By itself it breaks rule 8, mostly in plumes of three or more layers, because the thin ash in a lower gap dims the beam too. For now rule 8 wins, by the second test that README.md gives, so a few bands that are under 1.5 times read as unseen.
-- **Should a band with no layer found above it ever be in shadow?** Very dense ash can hide the layer above altogether, and then thin ash just over it reads as clear. For now it stays clear, as the shadow rule needs a layer on each side.
+- **Should a band with no layer found above it ever be in shadow?** Dense ash can hide the layer above, or the top of thin ash that lies on it. At noon, `ash 5200..5800 depth 0.5` under `ash 5800..12000 depth 0.2`, which is twice as bright as the air, reads as clear from 5,820 to 10,350 m with `--shots 1000`. For now it stays clear, as the shadow rule needs a layer on each side.
 
 ## Rules that must always hold
 1. Each accepted shot is added exactly once, and every other shot is counted as lost or rejected.
 2. Shots taken through different filters are never summed together uncorrected.
 3. Saturated heights are left out of the fit.
-4. Air above an opaque cloud, which has an optical depth of 3 or more, is reported as unseen, and never as clear.
+4. Air above an opaque cloud, which has an optical depth of 3 or more, is reported as unseen, and never as clear, unless the cloud had gaps.
 5. Once a shot has overwhelmed the detector, no more are asked for until the darkest filter is on its way or the laser is stopped.
 6. Layers are reported at their true heights, and an empty sky has none.
 7. A long run takes no more memory than a short one.
