@@ -50,3 +50,8 @@ test "no text makes the parser panic" (text: Text, position: u8) {
   at = Int(position) % line.size
   _ = parse("{line[..at]}{text}{line[at..]}") catch _ { return }
 }
+
+test "a comment ends at a bare carriage return" {
+  expect parse("# my sky\rash 4200..4800 depth 0.02\r").layers
+    == [Layer { material: :ash, base: 4200, top: 4800, depth: 0.02 }]
+}
