@@ -55,3 +55,32 @@ test "a comment ends at a bare carriage return" {
   expect parse("# my sky\rash 4200..4800 depth 0.02\r").layers
     == [Layer { material: :ash, base: 4200, top: 4800, depth: 0.02 }]
 }
+
+table LineEnd | text: Str {
+  lf          | "\n"
+  cr          | "\r"
+  cr_lf       | "\r\n"
+}
+
+table Line | text: Str {
+  blank    | " "
+  comment  | "# ash 1..2 depth 1"
+  layer    | "ash 1..2 depth 1"
+  remarked | "cloud 1..2 depth 1 # low"
+}
+
+test "however its lines end, a sky keeps each layer and each line's number" (
+  lines: List<(Line, LineEnd)>,
+) {
+  text = lines.map(((line, end)) => "{line.text}{end.text}").join("")
+  expect parse(text).layers.size == lines.count(((line, _)) => line is :layer | :remarked)
+  _ = parse("{text}smoke") catch bad {
+    expect bad.number == lines.size + 1
+    return
+  }
+
+  panic("the last line was lost")
+}
+
+// An empty line counts too.
+expect parse("\r\r\n\n\r\n\rsmoke") fails BadLine { number: 6, problem: :unknown_line }
