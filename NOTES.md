@@ -37,5 +37,6 @@
 - In a run too short to fit the channels, the lowest heights often can't be measured. Above such a height, a band between layers is in shadow if it's 270 m deep or more.
 - A layer between 18 and 21 km has no row in the report, but counts as a layer above a band that may be in shadow.
 - A layer's strength is a low estimate of its peak, and is left out if that's under 1.05.
+- A line of a sky ends at a carriage return, a line feed, or the two in that order. The other order ends two lines.
 - Layers in a sky may overlap, and then they add up. An optical depth is at most 1,000.
 - A run has from 1 to 4,294,967,295 shots, which is what the laser's counter holds.

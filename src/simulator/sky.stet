@@ -40,7 +40,8 @@ pub data BadLine { number: Int, problem: Problem }
 
 pub fn parse(text: Str) -> Sky {
   var layers = List<Layer>(), daylight: Daylight? = none
-  for index, line in text.trim_prefix("\u{feff}").lines() {
+  with_line_feeds = text.trim_prefix("\u{feff}").replace("\r\n", "\n").replace("\r", "\n")
+  for index, line in with_line_feeds.lines() {
     (content, _) = line.cut('#')
     parse_line(content.words().list(), edit layers, edit daylight) catch problem {
       fail BadLine { number: index + 1, problem }
