@@ -21,11 +21,16 @@ const least_light_in_doubt = 0.25
 const window_gates = 300 / gate_meters
 
 // Every accepted shot measured these heights, and together they sent back over 2.5% of what they
-// would in an empty sky.
-spec fn has_light(stretch: [Height]) -> Bool {
+// would in an empty sky, or over 10% if they're above cloud.
+spec fn has_light(stretch: [Height], is_above_cloud: Bool) -> Bool {
   (every height in stretch { height.reading is :measured(_) })
     and stretch.sum(height => height.reading.echo()?.photons else 0.0)
-      > 0.025 * stretch.sum(height => air.clear_echo(height.gate))
+      > (if is_above_cloud { 0.1 } else { 0.025 })
+        * stretch.sum(height => air.clear_echo(height.gate))
+}
+
+spec fn has_cloud_below(findings: [Finding], at: Int) -> Bool {
+  any below in 0..at { findings[below] is :cloud }
 }
 
 // The heights from `start` up to `end` are 300 m of a clear band, or the whole of a shallower one.
@@ -41,7 +46,7 @@ spec fn is_clear_stretch(findings: [Finding], start: Int, end: Int) -> Bool {
 spec fn is_clear_but_dark(findings: [Finding], heights: [Height], start: Int, end: Int) -> Bool {
   is_clear_stretch(findings, start, end)
     and end <= heights.size
-    and not has_light(heights[start..end])
+    and not has_light(heights[start..end], has_cloud_below(findings, start))
 }
 
 pub spec fn is_clear_only_in_light(findings: [Finding], heights: [Height]) -> Bool {
@@ -116,7 +121,9 @@ fn first_unlit(findings: [Finding], heights: [Height]) -> Int {
     if band.kind != :clear { continue }
     window = min(window_gates, band.end - band.start)
     for from in band.start..band.end - window + 1 {
-      invariant every start in band.start..from { has_light(heights[start..start + window]) }
+      invariant every start in band.start..from {
+        has_light(heights[start..start + window], has_cloud_below(findings, start))
+      }
 
       if not is_lit(heights[from..from + window]) {
         prove is_clear_but_dark(findings, heights, from, from + window)
@@ -129,7 +136,7 @@ fn first_unlit(findings: [Finding], heights: [Height]) -> Int {
 }
 
 fn is_lit(stretch: [Height]) -> Bool {
-  claim result == has_light(stretch)
+  claim result == has_light(stretch, false)
 
   stretch.all(height => height.reading is :measured(_))
     and stretch.sum(height => height.reading.echo()?.photons else 0.0)

@@ -45,6 +45,16 @@ def a_bright_layer_on_an_opaque_cloud_is_not_clear(rng, look):
     expect_nothing_clear_above(look(sky, shots=rng.choice([300, 1000])), top)
 
 
+def a_bright_layer_on_an_opaque_cloud_with_ash_in_it_is_not_clear(rng, look):
+    """The ash takes light and sends little back, so the cloud's own echo is a thinner one's."""
+    base = rng.randint(100, 1000)
+    top, meters = base + rng.randint(100, 400), rng.randint(2000, 5000)
+    depth = rng.uniform(20, 45) * air_backscatter(top) * 18 * meters
+    sky = f"cloud {base}..{top} depth {rng.uniform(3, 3.05)}\nash {base}..{top} depth {rng.uniform(0.1, 0.4)}\n"
+    sky += f"cloud {top}..{top + meters} depth {depth}\ndaylight 1\n"
+    expect_nothing_clear_above(look(sky, shots=rng.choice([300, 1000])), top)
+
+
 def air_above_an_opaque_cloud_over_another_layer_is_unseen(rng, look):
     lower_base = rng.randint(0, 3000)
     lower_top = lower_base + rng.randint(100, 600)
@@ -78,3 +88,4 @@ for seed in range(30):
 
 for seed in range(200):
     try_rule(a_bright_layer_on_an_opaque_cloud_is_not_clear, seed)
+    try_rule(a_bright_layer_on_an_opaque_cloud_with_ash_in_it_is_not_clear, seed)
