@@ -2,9 +2,7 @@
 
 ## Open questions
 - **Should the air be clear above an opaque cloud that arrives and stays?** For now it is, since the owner settled that the report shows what a cloud's gaps revealed. But that can be very little, and out of date. With `cloud 600..900 depth 9 shots 100..10000` and `ash 4200..4800 depth 0.2 shots 5000..10000`, the first 99 shots make 750 to 10,050 m clear, which includes half of the cloud. It could be unseen if the cloud is still there at the end, or was for most of the run.
-- **Should air above any cloud need 25% of the light?** Rule 4 can still break where ash is mixed into a barely opaque cloud and a bright layer lies on it, since the echo is a thinner cloud's. `daylight 1`, `cloud 337..592 depth 3.01`, `ash 337..592 depth 0.26` and `cloud 592..3902 depth 1.935` leave 600 to 780 m clear with `--shots 1000 --seed 73`. Asking 25% would close that, and make clean air unseen above every cloud deeper than 0.7. For now it's left.
 - **Should a long run keep a fit that it had earlier?** One saturated shot takes a height out of the fit, so more shots can leave none. `ash 100..600 depth 1` is a faint layer under clear air after 100,000 shots, and cloud under unseen air after a million. For now there's only the fit at the end.
-- **How thick is an opaque cloud?** SPEC.md doesn't say, and with enough shots the air shows through any. For now it's an optical depth of 3 or more. Ash that lies on such a cloud makes it look thinner, so to keep rule 4, clean air also reads as unseen above a depth of about 1.8 in all. That falls to 0.7 where the cloud's own echo can't settle it: if it's too bright to measure, or touches a faint layer.
 - **Should a layer that shows through an opaque cloud be reported?** For now it is, since it's really there. The air around it is unseen.
 - **Which wins where the shadow rule's 1.5 times would leave a false slot?** By itself it breaks rule 8, mostly in plumes of three or more layers, because the thin ash in a lower gap dims the beam too. For now rule 8 wins, by the second test that README.md gives, so a few bands that are under 1.5 times read as unseen.
 - **Should a band with no layer found above it ever be in shadow?** Dense ash can hide the layer above, or the top of thin ash that lies on it. At noon, `ash 5200..5800 depth 0.5` under `ash 5800..12000 depth 0.2`, which is twice as bright as the air, reads as clear from 5,820 to 10,350 m with `--shots 1000`. For now it stays clear, as the shadow rule needs a layer on each side.
@@ -32,6 +30,7 @@
 - Each filter's shots count in the profile for the light that they gathered, so it mostly shows the sky as the lightest filter saw it. If a filter saw another sky, by six standard errors and 5% over any 300 m, the report also has that filter's own layers and shadows, and `--profile` doesn't.
 - A layer has to stand out by six standard errors and by 5%. It's called cloud from a backscatter of 0.1 per km and steradian.
 - If a layer's top doesn't show, it's reported as far up as it stands out most. If that leaves 300 m or more, those heights are unseen.
+- So that rule 4 holds, clean air also reads as unseen above cloud from a depth of about 1.15 in all, and above faint layers from about 1.8. That falls to 0.7 where the layers' own echoes can't settle it, as when a cloud is too bright to measure or touches a faint layer.
 - In judging whether layers could be opaque, each is supposed to be cloud, which takes 18 units of light for each that it sends back. Where a faint layer and a cloud touch, both are supposed to be ash.
 - A layer directly under any unseen band, including one in shadow, is marked "top not seen".
 - In a run too short to fit the channels, the lowest heights often can't be measured. Above such a height, a band between layers is in shadow if it's 270 m deep or more.

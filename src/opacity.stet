@@ -14,6 +14,10 @@ import ./segments { Mean }
 // ten times that, because ash that lies on the cloud makes the air there look better lit.
 const least_light = 0.025
 
+// Ash that's mixed into an opaque cloud makes its echo a thinner one's, so that it isn't doubted.
+// A layer on such a cloud can pass for air while it returns about half of this.
+const least_light_above_cloud = 0.1
+
 // If the cloud's own echo shows that it may be opaque, even a far brighter layer has to be ruled
 // out. One that could return this much would fade too fast to pass for air.
 const least_light_in_doubt = 0.25
@@ -125,7 +129,7 @@ fn first_unlit(findings: [Finding], heights: [Height]) -> Int {
         has_light(heights[start..start + window], has_cloud_below(findings, start))
       }
 
-      if not is_lit(heights[from..from + window]) {
+      if not is_lit(heights[from..from + window], is_above_cloud(findings, from)) {
         prove is_clear_but_dark(findings, heights, from, from + window)
         return band.start
       }
@@ -135,12 +139,20 @@ fn first_unlit(findings: [Finding], heights: [Height]) -> Int {
   findings.size
 }
 
-fn is_lit(stretch: [Height]) -> Bool {
-  claim result == has_light(stretch, false)
+fn is_above_cloud(findings: [Finding], at: Int) -> Bool {
+  require 0 <= at <= findings.size
+  claim result == has_cloud_below(findings, at)
 
+  findings[..at].any(finding => finding is :cloud)
+}
+
+fn is_lit(stretch: [Height], has_cloud_under_it: Bool) -> Bool {
+  claim result == has_light(stretch, has_cloud_under_it)
+
+  least = if has_cloud_under_it { least_light_above_cloud } else { least_light }
   stretch.all(height => height.reading is :measured(_))
     and stretch.sum(height => height.reading.echo()?.photons else 0.0)
-      > least_light * stretch.sum(height => air.clear_echo(height.gate))
+      > least * stretch.sum(height => air.clear_echo(height.gate))
 }
 
 // A bright layer on an opaque cloud can return the same echo as clean air above a thinner one. But

@@ -20,9 +20,20 @@ test "ash that lies on an opaque cloud isn't taken for clear air above a thinner
 }
 
 test "air above a cloud that lets enough light through is still clear" {
-  // These leave 5% and 2.2% of the light. Nearer to 2.5%, noise decides.
-  expect kinds_for("cloud 1500..2100 depth 1.5") == "clear cloud clear unseen"
-  expect kinds_for("cloud 1500..2100 depth 1.9") == "clear cloud unseen"
+  // These leave 12% and 9% of the light. Nearer to 10%, noise decides.
+  expect kinds_for("cloud 1500..2100 depth 1.05") == "clear cloud clear unseen"
+  expect kinds_for("cloud 1500..2100 depth 1.2") == "clear cloud unseen"
+}
+
+test "air with only faint layers below it needs less" {
+  // These leave 5% and 2.2% of the light.
+  expect kinds_for("ash 1500..2700 depth 1.5") == "clear faint_layer clear unseen"
+  expect kinds_for("ash 1500..2700 depth 1.9") == "clear faint_layer unseen"
+}
+
+test "a cloud counts however far below the air it is" {
+  expect kinds_for("cloud 1500..1560 depth 0.3\nash 2400..3600 depth 1.1")
+    == "clear cloud clear faint_layer unseen"
 }
 
 test "a layer that shows through an opaque cloud is still reported" {
