@@ -1,0 +1,1 @@
+--shots 1000
