@@ -54,6 +54,25 @@ def ash_above_a_nearly_opaque_layer_is_not_clear(rng, look):
     expect_no_false_slot(rng, look, rng.randint(0, 1000), [rng.uniform(1.5, 3), 2])
 
 
+def draw_dense_ash(rng):
+    base = rng.randint(3000, 7000)
+    top = base + rng.randint(500, 1000)
+    return f"daylight {rng.choice([0.1, 1])}\nash {base}..{top} depth {rng.uniform(0.3, 0.7)}\n", top
+
+
+def thin_ash_on_the_highest_layer_is_not_clear(rng, look):
+    """It's twice as bright as the air all the way up, so that it has no top to be found by."""
+    sky, top = draw_dense_ash(rng)
+    for base in range(top, 21_000, 100):
+        sky += f"ash {base}..{base + 100} depth {air_backscatter(base) * 50 * 100}\n"
+    assert all(high <= top for _, high, kind in look(sky, shots=rng.choice([300, 1000])) if kind == "clear")
+
+
+def clean_air_on_the_highest_layer_is_clear(rng, look):
+    sky, top = draw_dense_ash(rng)
+    assert any(overlap(band, top, top + 600) >= 500 for band in look(sky) if band[2] == "clear")
+
+
 def clean_air_between_layers_of_ash_is_clear(rng, look):
     depths = [rng.uniform(0.05, 0.4) for _ in range(3)]
     sky, _, clean_air = draw_plume(rng, rng.randint(0, 1000), depths, thin_ash_chance=0)
@@ -67,3 +86,5 @@ for seed in range(40):
     try_rule(ash_between_many_layers_is_not_clear, seed)
     try_rule(ash_above_a_nearly_opaque_layer_is_not_clear, seed)
     try_rule(clean_air_between_layers_of_ash_is_clear, seed)
+    try_rule(thin_ash_on_the_highest_layer_is_not_clear, seed)
+    try_rule(clean_air_on_the_highest_layer_is_clear, seed)
