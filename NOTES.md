@@ -5,7 +5,6 @@
 - **Should a long run keep a fit that it had earlier?** One saturated shot takes a height out of the fit, so more shots can leave none. `ash 100..600 depth 1` is a faint layer under clear air after 100,000 shots, and cloud under unseen air after a million. For now there's only the fit at the end.
 - **Should a layer that shows through an opaque cloud be reported?** For now it is, since it's really there. The air around it is unseen.
 - **Which wins where the shadow rule's 1.5 times would leave a false slot?** By itself it breaks rule 8, mostly in plumes of three or more layers, because the thin ash in a lower gap dims the beam too. For now rule 8 wins, by the second test that README.md gives, so a few bands that are under 1.5 times read as unseen.
-- **Should a band with no layer found above it ever be in shadow?** Dense ash can hide the layer above, or the top of thin ash that lies on it. At noon, `ash 5200..5800 depth 0.5` under `ash 5800..12000 depth 0.2`, which is twice as bright as the air, reads as clear from 5,820 to 10,350 m with `--shots 1000`. For now it stays clear, as the shadow rule needs a layer on each side.
 
 ## Rules that must always hold
 1. Each accepted shot is added exactly once, and every other shot is counted as lost or rejected.
@@ -34,6 +33,7 @@
 - In judging whether layers could be opaque, each is supposed to be cloud, which takes 18 units of light for each that it sends back. Where a faint layer and a cloud touch, both are supposed to be ash.
 - A layer directly under any unseen band, including one in shadow, is marked "top not seen".
 - In a run too short to fit the channels, the lowest heights often can't be measured. Above such a height, a band between layers is in shadow if it's 270 m deep or more.
+- Above the highest layer, only the joined profile is tested for a shadow, and not each filter's own. A band there that's unseen for any other reason is plain unseen.
 - A layer between 18 and 21 km has no row in the report, but counts as a layer above a band that may be in shadow.
 - A layer's strength is a low estimate of its peak, and is left out if that's under 1.05.
 - A line of a sky ends at a carriage return, a line feed, or the two in that order. The other order ends two lines.

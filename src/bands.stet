@@ -1,5 +1,9 @@
 // Groups neighboring heights that have the same kind of finding.
+import ./hardware { gate_meters }
 import ./layers { Finding }
+
+// The gates above this are only recorded so that a layer near it has something to be compared with.
+pub const reported_gates = 18_000 / gate_meters
 
 pub table Kind | label: Str {
   clear        | "clear"

@@ -88,7 +88,9 @@ fn main() -> u8 {
     found = passing.add_layers(layers.classify(heights), heights, tally, best_fit)
     gain_error = best_fit?.gain_error() else 0.0
     shaded = shadows.mark(found, heights, gain_error)
-    findings = opacity.hide_unlit(opacity.hide_doubtful(shaded, heights, gain_error), heights)
+    lit = opacity.hide_unlit(opacity.hide_doubtful(shaded, heights, gain_error), heights)
+    findings = shadows.mark_above_layers(lit, heights)
+    proof opacity.whole_bands_keep_light(lit, findings, heights)
     report.run_summary(tally, best_fit, ending) + "\n" + report.layer_table(findings)
   }
 

@@ -71,6 +71,16 @@ test "thin ash inside a plume isn't reported as a clear slot" with scenarios {
   })
 }
 
+test "a band that has too little light is plain unseen, though it's in shadow too" with scenarios {
+  with_tool(() => {
+    // These leave 14% and 7% of the light.
+    sky = "cloud 1500..2400 depth 0.5\ncloud 3000..3090 depth"
+    expect run_command("--shots 1000", input: "{sky} 0.5").stdout.count("shadow") == 2
+    expect run_command("--shots 1000", input: "{sky} 0.8").stdout
+      .contains("3,090  and up   10,140  and up  unseen, above cloud\n")
+  })
+}
+
 test "the error in a short run's gain doesn't leave a clear slot in a plume" with scenarios {
   with_tool(() => {
     plume = "ash 660..1620 depth 1.7\nash 1620..2250 depth 0.039\nash 2250..3150 depth 2"

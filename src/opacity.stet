@@ -57,6 +57,20 @@ pub spec fn is_clear_only_in_light(findings: [Finding], heights: [Height]) -> Bo
   every start: Int, end: Int { not is_clear_but_dark(findings, heights, start, end) }
 }
 
+// Putting whole bands in shadow leaves the others as they were tested.
+pub proof fn whole_bands_keep_light(before: [Finding], after: [Finding], heights: [Height]) {
+  require is_clear_only_in_light(before, heights), after.size == before.size
+  require every at in 0..before.size {
+    identical(after[at], before[at]) or (before[at] is :clear and after[at] is :shadowed)
+  }
+
+  require every at in 1..before.size {
+    if before[at - 1] is :clear and before[at] is :clear { after[at - 1] == after[at] }
+  }
+
+  claim is_clear_only_in_light(after, heights)
+}
+
 // No layer is hidden, and no height moves.
 spec fn only_hides_air(before: [Finding], after: [Finding]) -> Bool {
   after.size == before.size and every at in 0..before.size {

@@ -1,16 +1,13 @@
 // Writes the results as text.
 import unicode
 import ./air
-import ./bands { Band, Kind, group }
+import ./bands { Band, Kind, group, reported_gates }
 import ./driver { Ending }
 import ./fit { Fit }
 import ./hardware { Filter, base_of, gate_meters }
 import ./layers { Finding }
 import ./profile { Height }
 import ./tally { Tally }
-
-// The gates above this are only recorded so that a layer near it has something to be compared with.
-const reported_gates = 18_000 / gate_meters
 
 pub fn run_summary(tally: Tally, fit: Fit?, ending: Ending) -> Text {
   var text =

@@ -2,7 +2,7 @@
 //
 // Thin ash above dense ash can return the same echo as clean air above thin cloud. layers.stet
 // allows for the least that a layer could dim the beam, and this supposes that it's ash.
-import ./bands { Band, group }
+import ./bands { Band, group, reported_gates }
 import ./beam { Beam, allowed_errors, ash_lidar_ratio }
 import ./hardware { gate_meters }
 import ./layers { Finding, level_at }
@@ -54,6 +54,51 @@ pub fn mark(findings: [Finding], heights: [Height], gain_error: F64) -> List<Fin
   }
 
   marked
+}
+
+// This height is above the highest layer, and its clear band ends in unseen air under 18 km.
+spec fn is_under_unseen_sky(findings: [Finding], at: Int) -> Bool {
+  (any below in 0..at { findings[below].is_layer() })
+    and (every above in at..findings.size { not findings[above].is_layer() })
+    and any end in at..min(findings.size, 600) {
+      findings[end] is :unseen and every between in at..end { findings[between] is :clear }
+    }
+}
+
+// Dense ash can also hide the top of thin ash that lies on it. Returns the findings with each band
+// marked that could be such ash. It comes last, so that air that's unseen anyway stays plain
+// unseen.
+pub fn mark_above_layers(findings: [Finding], heights: [Height]) -> List<Finding> {
+  require findings.size == heights.size
+
+  claim result.size == findings.size
+  claim every at in 0..findings.size {
+    identical(result[at], findings[at])
+      or (findings[at] is :clear and result[at] is :shadowed and is_under_unseen_sky(findings, at))
+  }
+
+  claim every at in 1..findings.size {
+    if findings[at - 1] is :clear and findings[at] is :clear { result[at - 1] == result[at] }
+  }
+
+  var past_layers = Beam()
+  var marked = copy findings
+  for band in group(findings) {
+    stretch = heights[band.start..band.end]
+    if band.kind == :faint_layer { past_layers.pass_through(stretch, ash_lidar_ratio) }
+    if band.kind != :clear or not is_above_layers(band, findings) { continue }
+    if band.end >= reported_gates or findings.get(band.end) is not some(:unseen) { continue }
+
+    if outshines_clean_air(stretch.filter_map(height => level_at(height)), past_layers.light) {
+      for at in band.start..band.end { marked[at] = :shadowed }
+    }
+  }
+
+  marked
+}
+
+fn is_above_layers(band: Band, findings: [Finding]) -> Bool {
+  has_layer(findings[..band.start]) and not has_layer(findings[band.end..])
 }
 
 fn is_between_layers(band: Band, findings: [Finding]) -> Bool {

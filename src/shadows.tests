@@ -68,3 +68,33 @@ test "heights that a short run couldn't measure may have dimmed the beam" {
   expect kinds_for("{sky}\ndaylight 1", 60)
     == "unseen faint_layer unseen faint_layer shadowed faint_layer unseen"
 }
+
+// Returns the kind of each band, for a sky whose air is supposed to be clear up to `ceiling`
+// meters.
+fn kinds_up_to(ceiling: Int, sky: Str) -> Text {
+  tally = observe(sky, 1000)
+  heights = join(tally, best_fit(tally)?.gain)
+  var findings = classify(heights)
+  for at in 4200 / gate_meters..findings.size {
+    findings[at] = if at < ceiling / gate_meters { :clear } else { :unseen }
+  }
+
+  group(mark_above_layers(findings, heights)).map(band => band.kind.name).join(" ")
+}
+
+test "above the highest layer, a band that's clear to 18 km stays clear" {
+  thin_cloud = "cloud 2100..3000 depth 0.3"
+  expect kinds_up_to(17_970, thin_cloud) == "clear faint_layer shadowed unseen"
+  expect kinds_up_to(18_000, thin_cloud) == "clear faint_layer clear unseen"
+}
+
+test "above the highest layer, a band only takes the first test" {
+  // The second would put this in shadow, as its noisy top could be twice as bright as the air.
+  expect kinds_up_to(17_970, "daylight 1\nash 2100..3000 depth 0.5")
+    == "clear faint_layer clear unseen"
+}
+
+test "nor is it in the shadow of a layer that's called cloud, or of none" {
+  expect kinds_up_to(9000, "cloud 3000..3090 depth 0.4") == "clear cloud clear unseen"
+  expect kinds_up_to(9000, "") == "clear unseen"
+}

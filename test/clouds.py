@@ -75,8 +75,13 @@ def air_above_an_opaque_cloud_that_thickens_is_unseen(rng, look):
 def air_above_a_thin_cloud_is_clear(rng, look):
     base = rng.randint(1000, 4000)
     top = base + rng.randint(30, 600)
-    bands = look(f"cloud {base}..{top} depth {rng.uniform(0.05, 0.6)}\n")
-    assert any(kind == "clear" and low <= top + GATE and high >= top + 300 for low, high, kind in bands)
+    depth = rng.uniform(0.05, 0.6)
+    bands = look(f"cloud {base}..{top} depth {depth}\n")
+    [(high, kind)] = [(high, kind) for low, high, kind in bands if low <= top + GATE and high >= top + 300]
+
+    # A faint layer is supposed to be ash. From about this depth, ash with its echo would cast a shadow.
+    may_be_in_shadow = depth > 0.08 and high < 18_000 and any(band[2] == "faint" for band in bands)
+    assert kind == "clear" or (kind == "shadow" and may_be_in_shadow)
 
 
 for seed in range(30):

@@ -20,7 +20,7 @@ def observe(sky, seed, shots, stalls):
     assert accepted == sum(map(int, re.findall(r"^  (\d+) with", summary, re.M)))
 
     rows = [line.split() for line in reversed(table.splitlines())]
-    bands = [(float(row[0]), float(row[1]), row[4]) for row in rows]
+    bands = [(float(row[0]), float(row[1]), "shadow" if row[-1] == "shadow" else row[4]) for row in rows]
     assert [base for base, _, _ in bands] + [math.inf] == [0] + [top for _, top, _ in bands]
     return bands
 
