@@ -16,6 +16,7 @@
 7. A long run takes no more memory than a short one.
 8. Between faint layers of ash, 300 m or more of ash that's twice as bright as the air is never reported as clear.
 9. A layer that one filter's shots show isn't reported as clear because the others saw an empty sky, apart from under 300 m at its edges.
+10. No air is clear above a layer that stopped the laser.
 
 ## Other rules
 - If cloud overwhelms even the darkest filter, the laser is stopped, and the report is made from the shots so far.

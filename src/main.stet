@@ -1,6 +1,7 @@
 // ash-lidar [SKY] [--shots N] [--seed N] [--stalls PERCENT] [--profile]
 import cli
 import io
+import ./arrivals
 import ./driver
 import ./fit
 import ./hardware { Lidar }
@@ -67,6 +68,12 @@ fn main() -> u8 {
     last profile.join returned joined and opacity.is_clear_only_in_light(reported, joined)
   }
 
+  // Nor air above a layer that stopped the laser.
+  claim before report.layer_table(reported) {
+    last driver.acquire(_, acquired) returned _
+      and arrivals.is_clear_only_under_glare(reported, acquired)
+  }
+
   options = cli.read<Options>("ash-lidar") catch e { return cli.report(e) }
   overhead = read_sky(options.sky_file) catch e {
     return match e {
@@ -89,8 +96,9 @@ fn main() -> u8 {
     gain_error = best_fit?.gain_error() else 0.0
     shaded = shadows.mark(found, heights, gain_error)
     lit = opacity.hide_unlit(opacity.hide_doubtful(shaded, heights, gain_error), heights)
-    findings = shadows.mark_above_layers(lit, heights)
-    proof opacity.whole_bands_keep_light(lit, findings, heights)
+    current = arrivals.hide_blocked(lit, heights, tally)
+    findings = shadows.mark_above_layers(current, heights)
+    proof opacity.whole_bands_keep_light(current, findings, heights)
     report.run_summary(tally, best_fit, ending) + "\n" + report.layer_table(findings)
   }
 

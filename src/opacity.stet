@@ -72,7 +72,7 @@ pub proof fn whole_bands_keep_light(before: [Finding], after: [Finding], heights
 }
 
 // No layer is hidden, and no height moves.
-spec fn only_hides_air(before: [Finding], after: [Finding]) -> Bool {
+pub spec fn only_hides_air(before: [Finding], after: [Finding]) -> Bool {
   after.size == before.size and every at in 0..before.size {
     identical(after[at], before[at]) or (before[at] is :clear and after[at] is :unseen)
   }
@@ -105,7 +105,7 @@ pub fn hide_unlit(findings: [Finding], heights: [Height]) -> List<Finding> {
   hide_from(findings, first_unlit(findings, heights))
 }
 
-inline fn hide_from(findings: [Finding], ceiling: Int) -> List<Finding> {
+pub inline fn hide_from(findings: [Finding], ceiling: Int) -> List<Finding> {
   var hidden = copy findings
   for at in ceiling..findings.size {
     if findings[at] is :clear { hidden[at] = :unseen }
