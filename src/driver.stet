@@ -53,6 +53,9 @@ pub fn acquire(shots: u32, edit tally: Tally) -> Ending {
   // The shots that are accounted for are those that the laser says it fired.
   claim last Lidar.shots_fired returned fired and tally.fired == fired
 
+  // The recent shots are the last 1,000 of those that were asked for.
+  claim tally.recent_after == max(shots - 1000, 0)
+
   // The laser is started once, behind the darkest filter, and a stop is reported.
   claim before Lidar.start(asked, filter) {
     asked == shots and filter == :dark and Lidar.start never called
@@ -79,6 +82,7 @@ pub fn acquire(shots: u32, edit tally: Tally) -> Ending {
   claim never allocates
 
   var protection = Protection(), frame = Frame {}, next = Buffer.ping, ending = Ending.complete
+  tally.open(shots)
   Lidar.start(shots, protection.wanted)
   while Lidar.wait() == :interrupt {
     invariant is_each_fetch_finished() and is_next_in_turn(next)

@@ -2,8 +2,14 @@
 import ./hardware { Filter, Frame, filter_count }
 import ./sums { Sums, is_added_once }
 
+// The sky that a run ends under is judged by this many of its shots.
+const recent_shots = 1000
+
 pub type Tally {
   pub readonly by_filter: [Sums; filter_count],
+  // The shots after `recent_after` are also summed by themselves. They're never added to the rest.
+  pub readonly recent_by_filter: [Sums; filter_count] = [Sums(); filter_count],
+  pub readonly recent_after: u32 = 0,
   // The number of the last shot that's been accounted for.
   pub readonly fired: u32 = 0,
   // Shots that were taken while the wheel was moving, so that their attenuation is unknown.
@@ -28,6 +34,20 @@ pub fn Tally.only(self, filter: Filter) -> Tally {
   Tally { by_filter, fired: @through(filter).shots }
 }
 
+// Returns the tally of a run that had only the recent shots.
+pub fn Tally.recent(self) -> Tally {
+  claim identical(result.by_filter, @recent_by_filter)
+
+  Tally { by_filter: @recent_by_filter, fired: u32(@recent_by_filter.sum(each => Int(each.shots))) }
+}
+
+// Begins a run that's meant to have this many shots.
+pub fn Tally.open(edit self, shots: u32) {
+  claim identical(self, Tally { ..old self, recent_after: u32(max(shots - 1000, 0)) })
+
+  @recent_after = u32(max(Int(shots) - recent_shots, 0))
+}
+
 pub fn Tally.accepted(self) -> Int { @by_filter.sum(each => Int(each.shots)) }
 
 pub fn Tally.record(edit self, frame: Frame) {
@@ -37,6 +57,16 @@ pub fn Tally.record(edit self, frame: Frame) {
       is_added_once((old self).through(filter), frame, @through(filter))
     } else {
       identical(@through(filter), (old self).through(filter))
+    }
+  }
+
+  // It's added to the recent sums in the same way, if it's recent.
+  claim @recent_after == old @recent_after and every filter: Filter {
+    before = (old @recent_by_filter)[Int(filter)]
+    if frame.shot > max(old @fired, @recent_after) and frame.filter == filter {
+      is_added_once(before, frame, @recent_by_filter[Int(filter)])
+    } else {
+      identical(@recent_by_filter[Int(filter)], before)
     }
   }
 
@@ -51,7 +81,10 @@ pub fn Tally.record(edit self, frame: Frame) {
   @lost += frame.shot - @fired - 1
   @fired = frame.shot
   match frame.filter {
-    some(filter) => @by_filter[Int(filter)].add(frame)
+    some(filter) => {
+      @by_filter[Int(filter)].add(frame)
+      if frame.shot > @recent_after { @recent_by_filter[Int(filter)].add(frame) }
+    }
     none => @rejected += 1
   }
 }

@@ -35,3 +35,15 @@ test "the laser's last shot number can be recorded" {
   tally.close(u32.max_value())
   expect tally.accepted() == 1 and tally.lost == u32.max_value() - 1
 }
+
+test "the recent sums hold the last 1,000 shots, each under its own filter" {
+  shots: u32 = each(1, 1000, 1001, 1500)
+  var tally = Tally()
+  tally.open(shots)
+  for shot in 1..=shots {
+    tally.record(Frame { shot, filter: if shot == shots { :dark } else { :open } })
+  }
+
+  expect tally.accepted() == shots and tally.recent().accepted() == min(shots, 1000)
+  expect tally.recent().through(:dark).shots == 1
+}
