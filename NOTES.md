@@ -1,22 +1,21 @@
 # Notes
 
 ## Open questions
-- **Should the air be clear above an opaque cloud that arrives and stays?** For now it is, since the owner settled that the report shows what a cloud's gaps revealed. But that can be very little, and out of date. With `cloud 600..900 depth 9 shots 100..10000` and `ash 4200..4800 depth 0.2 shots 5000..10000`, the first 99 shots make 750 to 10,050 m clear, which includes half of the cloud. It could be unseen if the cloud is still there at the end, or was for most of the run.
-- **Should a long run keep a fit that it had earlier?** One saturated shot takes a height out of the fit, so more shots can leave none. `ash 100..600 depth 1` is a faint layer under clear air after 100,000 shots, and cloud under unseen air after a million. For now there's only the fit at the end.
-- **Should a layer that shows through an opaque cloud be reported?** For now it is, since it's really there. The air around it is unseen.
-- **Which wins where the shadow rule's 1.5 times would leave a false slot?** By itself it breaks rule 8, mostly in plumes of three or more layers, because the thin ash in a lower gap dims the beam too. For now rule 8 wins, by the second test that README.md gives, so a few bands that are under 1.5 times read as unseen.
+- **How thin does a newly arrived cloud have to be?** For now it's enough that the last 1,000 shots show it isn't opaque. So at night, earlier shots can leave the air clear above a low cloud of depth 1.5, though that air would be unseen in a steady sky.
+- **Which wins where a thin new cloud could hide an opaque one?** By day, a low cloud deeper than about 1.1 and its filter leave the last shots too little light to show an opaque cloud high up. For now rule 4 wins, and the air is unseen from that height. `daylight 1` with `cloud 300..360 depth 1.3 shots 9001..10000` is clear to 12,630 m.
 
 ## Rules that must always hold
 1. Each accepted shot is added exactly once, and every other shot is counted as lost or rejected.
 2. Shots taken through different filters are never summed together uncorrected.
 3. Saturated heights are left out of the fit.
-4. Air above an opaque cloud, which has an optical depth of 3 or more, is reported as unseen, and never as clear, unless the cloud had gaps.
+4. Air above an opaque cloud, which has an optical depth of 3 or more, is reported as unseen, and never as clear, unless the cloud had gaps. Gaps count for nothing if it was there for all of the last 1,000 shots.
 5. Once a shot has overwhelmed the detector, no more are asked for until the darkest filter is on its way or the laser is stopped.
 6. Layers are reported at their true heights, and an empty sky has none.
 7. A long run takes no more memory than a short one.
 8. Between faint layers of ash, 300 m or more of ash that's twice as bright as the air is never reported as clear.
 9. A layer that one filter's shots show isn't reported as clear because the others saw an empty sky, apart from under 300 m at its edges.
 10. No air is clear above a layer that stopped the laser.
+11. The rules that make air unseen never hide a layer, and never make air clear.
 
 ## Other rules
 - If cloud overwhelms even the darkest filter, the laser is stopped, and the report is made from the shots so far.
@@ -31,6 +30,9 @@
 - A layer has to stand out by six standard errors and by 5%. It's called cloud from a backscatter of 0.1 per km and steradian.
 - If a layer's top doesn't show, it's reported as far up as it stands out most. If that leaves 300 m or more, those heights are unseen.
 - So that rule 4 holds, clean air also reads as unseen above cloud from a depth of about 1.15 in all, and above faint layers from about 1.8. That falls to 0.7 where the layers' own echoes can't settle it, as when a cloud is too bright to measure or touches a faint layer.
+- A layer that shows through an opaque cloud is reported.
+- The last 1,000 shots include any that were lost or rejected. A layer is new if they differ from the whole run by six standard errors and 2%, in its echo or in the light above it. New ash is judged as new cloud is.
+- Above a new layer that may be opaque, air is unseen from the layer's base. If the layer is too brief to have a row in the report, that cuts a clear band in two, and the lower part takes the first test for a shadow.
 - In judging whether layers could be opaque, each is supposed to be cloud, which takes 18 units of light for each that it sends back. Where a faint layer and a cloud touch, both are supposed to be ash.
 - A layer directly under any unseen band, including one in shadow, is marked "top not seen".
 - In a run too short to fit the channels, the lowest heights often can't be measured. Above such a height, a band between layers is in shadow if it's 270 m deep or more.

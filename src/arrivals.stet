@@ -1,9 +1,28 @@
-// Keeps the air above a layer that has arrived from being called clear, for what earlier shots saw.
+// Keeps the air above a cloud that has arrived from being called clear for what earlier shots saw.
+//
+// The recent shots are too few to be held to the tests in opacity.stet, which would hide air that
+// a longer run of the same sky does show. So they only judge a layer that has changed.
+import ./bands { Band, group }
+import ./beam { Beam, allowed_errors, ash_lidar_ratio, cloud_lidar_ratio, loss_per_level }
+import ./fit { Fit }
 import ./hardware { background_gates, echo_gates }
-import ./layers { Finding }
-import ./opacity { hide_from, hide_unlit, is_clear_only_in_light, only_hides_air }
+import ./layers { Finding, classify, faint_layer_gates, level_at }
+import ./opacity { hide_from, hide_unlit, is_clear_only_in_light, least_light, only_hides_air }
+import ./passing { without_fringes }
 import ./profile { Height }
+import ./segments { Mean, significance }
 import ./tally { Tally }
+
+// An opaque cloud lets 0.25% of the light up and back, and the air's own echo can add a third to
+// that. A layer that's shown to leave more than this is thin.
+const thin_layer_light = 0.004
+
+// The light from above a layer is looked for up to every height, so noise has many chances.
+const errors_in_light = 4.0
+
+// Air is only clear if the gaps in an opaque cloud let 2.5% of the light through, and then they
+// take as much from the cloud's mean echo.
+const least_change = 0.02
 
 // Nothing is clear at or above a height that overwhelmed the darkest filter, which stops the laser.
 pub spec fn is_clear_only_under_glare(findings: [Finding], tally: Tally) -> Bool {
@@ -15,15 +34,25 @@ pub spec fn is_clear_only_under_glare(findings: [Finding], tally: Tally) -> Bool
 }
 
 // Returns the findings with nothing clear above a layer that blocked the beam as the run ended.
-pub fn hide_blocked(findings: [Finding], joined: [Height], tally: Tally) -> List<Finding> {
+pub fn hide_blocked(
+  findings: [Finding],
+  joined: [Height],
+  tally: Tally,
+  fit: Fit?,
+) -> List<Finding> {
   require findings.size == echo_gates and joined.size == echo_gates
 
   claim only_hides_air(findings, result)
   claim is_clear_only_under_glare(result, tally)
   claim is_clear_only_in_light(result, joined)
 
+  // Only a layer in nearly full light can stop the laser, so no opaque cloud is under that one.
+  ceiling = first_glare(tally)
+    else first_blocked(findings, joined, profile.recent(tally, fit?.gain), fit)
+    else echo_gates
+
   // The ceiling can cut a band, and then what's left has to have light by itself.
-  hide_unlit(hide_from(findings, first_glare(tally) else echo_gates), joined)
+  hide_unlit(hide_from(findings, ceiling), joined)
 }
 
 fn first_glare(tally: Tally) -> Int? {
@@ -32,4 +61,143 @@ fn first_glare(tally: Tally) -> Int? {
   }
 
   none
+}
+
+// Returns the height from which a cloud that has arrived may have blocked the recent shots.
+fn first_blocked(findings: [Finding], joined: [Height], recent: [Height], fit: Fit?) -> Int? {
+  var ascent = Ascent { joined, recent, gain_error: fit?.gain_error() }
+  bands = layers_in_either(findings, classify(recent))
+  for index, air in bands {
+    if air.kind != :clear { continue }
+    if bands.get(index - 1) is some(layer)
+        and ascent.may_be_new(layer, air)
+        and not ascent.is_thin(layer, air) {
+      return without_fringes(layer, findings).0
+    }
+
+    ascent.measure(air)
+    if ascent.first_blind(air) is some(at) { return at }
+  }
+
+  none
+}
+
+// Returns bands that are cloud where either search found a layer, and are clear elsewhere.
+fn layers_in_either(one: [Finding], other: [Finding]) -> List<Band> {
+  group(List.filled_by(one.size, at => {
+    if one[at].is_layer() or other[at].is_layer() { Finding.cloud } else { :clear }
+  }))
+}
+
+// The two profiles, and what's been learned from the air in them on the way up.
+type Ascent {
+  joined: [Height],
+  recent: [Height],
+  gain_error: F64?,  // This is none if there's no fit.
+  // The recent shots' light.
+  beam: Beam = Beam(),
+  // That light over the whole run's. A layer that comes or goes scales every echo above it.
+  dimming: F64 = 1.0,
+}
+
+// The mean level of some heights in the recent shots, and in the whole run.
+data Comparison { recent: Mean, overall: F64 }
+
+fn Ascent.compare(self, start: Int, end: Int) -> Comparison? {
+  var points = List<Mean>(), overall = List<Mean>()
+  for at in start..end {
+    point = level_at(@recent[at]) else continue
+    overall.push((level_at(@joined[at]) else continue).with_weight(point.weight))
+    points.push(point)
+  }
+
+  if points.is_empty() { return none }
+  Comparison { recent: Mean.of_all(points), overall: Mean.of_all(overall).level() }
+}
+
+// Whether the profiles differ at these heights by more than the dimming below them explains.
+fn Ascent.has_changed(self, start: Int, end: Int) -> Bool {
+  both = @compare(start, end) else return false
+  (level, expected) = (both.recent.level(), @dimming * both.overall)
+  error = both.recent.variance_at(max(level, expected)).sqrt()
+  (level - expected).abs() > max(significance * error, least_change * expected)
+}
+
+fn Ascent.measure(edit self, air: Band) {
+  both = @compare(air.start, air.end) else return
+  if @has_changed(air.start, air.end) { @dimming = both.recent.level() / both.overall }
+  @beam.measure(both.recent)
+}
+
+fn Ascent.may_be_new(self, layer: Band, air_above: Band) -> Bool {
+  if @has_changed(air_above.start, air_above.end) { return true }
+  window = min(faint_layer_gates, layer.end - layer.start)
+  for start in layer.start..=layer.end - window {
+    if @has_changed(start, start + window) { return true }
+  }
+
+  // A clipped height leaves out the shots that would differ, but a steady sky never clips. With a
+  // fit, nothing else keeps a height from being measured.
+  is_measured = @joined[layer.start..layer.end].all(height => height.reading is :measured(_))
+  if @gain_error is not none and not is_measured { return true }
+
+  // Behind one new layer and its filter, the shots can be too dim to show that another is new.
+  @dimming < 1.0
+    and @light_past(layer.start, @end_of_tail(air_above), cloud_lidar_ratio) <= least_light
+}
+
+// Whether the layer would leave light even if it were ash, or light did come back from above it.
+fn Ascent.is_thin(self, layer: Band, air_above: Band) -> Bool {
+  top = @end_of_tail(air_above)
+  @light_past(layer.start, top, ash_lidar_ratio) > thin_layer_light
+    or least_light_under(@recent[top..]) > thin_layer_light
+}
+
+fn Ascent.light_past(self, start: Int, end: Int, lidar_ratio: F64) -> F64 {
+  var past = copy @beam
+  past.pass_through(@recent[start..end], lidar_ratio)
+  past.least_light(@gain_error else 0.0)
+}
+
+// A cloud's last photons are too few to be found as a layer, but they outshine any clean air.
+// Returns how far up the band above it still does that, on average.
+fn Ascent.end_of_tail(self, air: Band) -> Int {
+  for end in reverse air.start + 1..=air.end {
+    echo = Mean.of_all(@recent[air.start..end].filter_map(height => level_at(height)))
+    if echo.level() > @beam.light and echo.errors_from(@beam.light) > allowed_errors { return end }
+  }
+
+  air.start
+}
+
+// Nothing sends back more of the light that it takes than cloud does. So unlike the level of the
+// air, the total echo of these heights can't be made up by a bright layer on an opaque cloud.
+fn least_light_under(above: [Height]) -> F64 {
+  points = above.filter_map(height => {
+    (try level_at(height)).with_weight(loss_per_level(height.gate, cloud_lidar_ratio))
+  })
+
+  var light = 0.0
+  for end in 1..=points.size {
+    echo = Mean.of_all(points[..end])
+    error = echo.variance_at(echo.level()).sqrt()
+    light = max(light, (echo.level() - errors_in_light * error) * echo.weight)
+  }
+
+  light
+}
+
+// Returns where a new layer below leaves too little light to show an opaque cloud in this air.
+fn Ascent.first_blind(self, air: Band) -> Int? {
+  if @dimming >= 1.0 { return none }
+  light = @dimming * (try @compare(air.start, air.end)).overall
+  air.start + try @recent[air.start..air.end].find_where(height => could_hide_cloud(height, light))
+}
+
+// Whether an opaque cloud's echo, spread over 300 m, could be lost in the noise at this height.
+fn could_hide_cloud(height: Height, light: F64) -> Bool {
+  point = level_at(height) else return false
+  gates = F64(faint_layer_gates)
+  level = light / loss_per_level(height.gate, cloud_lidar_ratio) / gates
+  level < (significance + allowed_errors) * (point.variance_at(level) / gates).sqrt()
 }

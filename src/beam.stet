@@ -51,6 +51,6 @@ pub fn Beam.least_light(self, gain_error: F64) -> F64 {
 
 // Returns the light that's lost in a gate, for each unit by which its level is above clean air's.
 // A layer takes light in proportion to its echo, however much the beam has already been dimmed.
-fn loss_per_level(gate: Gate, lidar_ratio: F64) -> F64 {
+pub fn loss_per_level(gate: Gate, lidar_ratio: F64) -> F64 {
   (2.0 * lidar_ratio * air.backscatter(gate) * F64(gate_meters)).expm1()
 }

@@ -1,13 +1,13 @@
 // Ways to get a tally, for the tests of the analysis.
 import ./driver
 import ./hardware { Filter, Frame, Gate, Lidar }
-import ./simulator/instrument { Instrument }
+import ./simulator/instrument { Instrument, Percent }
 import ./simulator/sky { parse }
 import ./tally { Tally }
 
-pub fn observe(sky: Str, shots: u32, seed: Int = 1) -> Tally {
+pub fn observe(sky: Str, shots: u32, seed: Int = 1, stalls: Percent = 1) -> Tally {
   var tally = Tally()
-  _ = with Lidar = Instrument(parse(sky), seed, 1) { driver.acquire(shots, edit tally) }
+  _ = with Lidar = Instrument(parse(sky), seed, stalls) { driver.acquire(shots, edit tally) }
   tally
 }
 

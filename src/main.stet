@@ -39,6 +39,12 @@ spec fn is_the_joined_profile(heights: [profile.Height]) -> Bool {
   last profile.join returned joined and identical(heights, joined)
 }
 
+spec fn only_doubts_air(before: [layers.Finding], after: [layers.Finding]) -> Bool {
+  after.size == before.size and every at in 0..before.size {
+    identical(after[at], before[at]) or (before[at] is :clear and after[at] is :unseen | :shadowed)
+  }
+}
+
 fn main() -> u8 {
   // The profile is joined from the sums that were acquired, by the gain that was fitted to them.
   claim before profile.join(summed, gain) {
@@ -57,10 +63,16 @@ fn main() -> u8 {
       and identical(found, findings)
   }
 
-  // Any other that's searched is one filter's own.
+  // Any other that's searched is one filter's own, or the recent shots'.
   claim before layers.classify(searched) {
     is_the_joined_profile(searched)
       or (last profile.through returned own and identical(searched, own))
+      or (last profile.recent returned recent and identical(searched, recent))
+  }
+
+  // Once the layers have been found, none is hidden or changed, and no air becomes clear.
+  claim before report.layer_table(reported) {
+    last passing.add_layers returned found and only_doubts_air(found, reported)
   }
 
   // The report never calls air clear that the beam didn't light.
@@ -96,7 +108,7 @@ fn main() -> u8 {
     gain_error = best_fit?.gain_error() else 0.0
     shaded = shadows.mark(found, heights, gain_error)
     lit = opacity.hide_unlit(opacity.hide_doubtful(shaded, heights, gain_error), heights)
-    current = arrivals.hide_blocked(lit, heights, tally)
+    current = arrivals.hide_blocked(lit, heights, tally, best_fit)
     findings = shadows.mark_above_layers(current, heights)
     proof opacity.whole_bands_keep_light(current, findings, heights)
     report.run_summary(tally, best_fit, ending) + "\n" + report.layer_table(findings)

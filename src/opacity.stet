@@ -12,7 +12,7 @@ import ./segments { Mean }
 
 // A cloud is opaque from an optical depth of 3, which lets 0.25% of the light up and back. This is
 // ten times that, because ash that lies on the cloud makes the air there look better lit.
-const least_light = 0.025
+pub const least_light = 0.025
 
 // Ash that's mixed into an opaque cloud makes its echo a thinner one's, so that it isn't doubted.
 // A layer on such a cloud can pass for air while it returns about half of this.

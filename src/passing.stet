@@ -83,7 +83,7 @@ fn add_own_layers(edit findings: [Finding], own: [Finding]) {
 
 // A filter's few photons give rough edges, so an edge that's been found moves by 300 m or not at
 // all.
-fn without_fringes(band: Band, findings: [Finding]) -> (Int, Int) {
+pub fn without_fringes(band: Band, findings: [Finding]) -> (Int, Int) {
   found = findings[band.start..band.end]
   first = found.find_where(finding => finding.is_layer()) else return (band.start, band.end)
   last = found.find_last_where(finding => finding.is_layer()) else first

@@ -116,6 +116,13 @@ pub fn through(tally: Tally, filter: Filter, gain: F64?) -> List<Height> {
   read_heights(tally.only(filter), gain)
 }
 
+// Returns the profile that the run's last shots give by themselves.
+pub fn recent(tally: Tally, gain: F64?) -> List<Height> {
+  claim is_joined_from(result, tally.recent(), gain)
+
+  read_heights(tally.recent(), gain)
+}
+
 fn read_heights(tally: Tally, gain: F64?) -> List<Height> {
   claim is_joined_from(result, tally, gain)
 

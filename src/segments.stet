@@ -12,7 +12,13 @@ pub const significance = 6.0
 pub const tolerance = 0.05
 
 // A weighted mean of some points, and what's needed to work out its variance.
-pub type Mean { weight: F64, total: F64, shot_noise: F64, other_noise: F64, shared_error: F64 }
+pub type Mean {
+  pub readonly weight: F64,
+  total: F64,
+  shot_noise: F64,
+  other_noise: F64,
+  shared_error: F64,
+}
 
 // One point, whose variance is `shot_noise` times its true value, plus `other_noise`. The weight
 // doesn't depend on the value, because that would favor the points that happened to come out low.
@@ -37,6 +43,18 @@ pub fn Mean.of_all(points: [Mean]) -> Mean {
   var mean = no_points
   for point in points { mean = mean.plus(point) }
   mean
+}
+
+// Returns the same level and errors, to count for this much in a mean of several.
+pub fn Mean.with_weight(self, weight: F64) -> Mean {
+  scale = weight / @weight
+  Mean {
+    weight,
+    total: scale * @total,
+    shot_noise: scale * scale * @shot_noise,
+    other_noise: scale * scale * @other_noise,
+    shared_error: scale * @shared_error,
+  }
 }
 
 pub fn Mean.level(self) -> F64 { @total / @weight }

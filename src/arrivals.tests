@@ -1,0 +1,77 @@
+import ./fit { best_fit }
+import ./helpers { observe }
+import ./simulator/instrument { Percent }
+
+// Returns the height in meters from which the recent shots hide the air.
+fn ceiling_for(sky: Str, shots: u32 = 2000, seed: Int = 1, stalls: Percent = 1) -> Int? {
+  tally = observe(sky, shots, seed, stalls)
+  fit = best_fit(tally)
+  joined = profile.join(tally, fit?.gain)
+  30 * try first_blocked(classify(joined), joined, profile.recent(tally, fit?.gain), fit)
+}
+
+const recently = "shots 1001..2000"
+
+test "an opaque cloud that has arrived hides the air from its base, at any height" {
+  base = each(600, 5100, 16_500)
+  expect ceiling_for("daylight 1\ncloud {base}..{base + 600} depth 3 {recently}") == base
+}
+
+test "a steady sky hides nothing, though the recent shots can't see through it" {
+  sky = each("cloud 15000..15600 depth 0.8", "cloud 3000..3300 depth 9", "cloud 60..90 depth 1")
+  expect ceiling_for("daylight 1\n{sky}", each(60, 2000)) is none
+}
+
+test "nor does a cloud that's gone by the first of those shots, or the layer above it" {
+  gone = "cloud {each(600, 6000)}..6300 depth 9 shots 500..1000"
+  expect ceiling_for("daylight 1\n{gone}\ncloud 15000..15600 depth 0.8") is none
+}
+
+test "a new layer is thin if it would leave light as ash, or if light comes back from above it" {
+  layer = each("ash 16500..17100 depth 0.3", "cloud 3000..3300 depth 1")
+  expect ceiling_for("daylight 1\n{layer} {recently}") is none
+}
+
+test "a new cloud that can't be shown to be thin hides the air" {
+  cloud = "cloud 16500..17100 depth 0.5 {recently}"
+  expect ceiling_for(cloud) is none
+  expect ceiling_for("daylight 1\n{cloud}") == 16_500
+}
+
+test "a new thin cloud doesn't make a steady one above it look new" {
+  sky = "daylight 1\ncloud 600..700 depth 0.3 {recently}\ncloud 12000..12600 depth 0.3"
+  expect ceiling_for(sky) is none
+}
+
+test "air is hidden where a new cloud leaves too little light to show another" {
+  expect ceiling_for("daylight 1\ncloud 300..360 depth 1.3 {recently}") is some(meters)
+    and meters > 9000
+}
+
+// In each of these, a new cloud dims the recent shots' view of an opaque one.
+test "an opaque cloud isn't taken to be steady because the shots that differ clipped" {
+  sky = "cloud 497..1277 depth 1.1 shots 1501..2500\ncloud 5923..5949 depth 3.67 shots 793..2500"
+  expect ceiling_for("daylight 0.1\n{sky}", 2500, seed: 789) == 5910
+}
+
+test "nor because its short gap is lost in the noise" {
+  sky = "cloud 388..425 depth 0.83 shots 400..2500\ncloud 8226..8801 depth 30 shots 97..2500"
+  expect ceiling_for(sky, 2500, seed: 41) == 8220
+}
+
+test "nor is its last echo taken for light from above it" {
+  sky =
+    "ash 271..318 depth 1.0876 shots 1501..2500\ncloud 14280..14981 depth 4.7614 shots 1501..2500"
+  expect ceiling_for(sky, 2500, seed: 375) == 14_280
+}
+
+test "nor is a last echo that's all in one gate" {
+  sky =
+    "cloud 391..402 depth 1.226 shots 9001..10000\ncloud 12539..12725 depth 3.617 shots 9001..10000"
+  expect ceiling_for("daylight 1\n{sky}", 10_000, seed: 7860) == 12_540
+}
+
+test "nor is it missed because only its base is found" {
+  sky = "cloud 212..241 depth 1.286 shots 9001..10000\ncloud 9158..12098 depth 3 shots 9001..10000"
+  expect ceiling_for("daylight 1\n{sky}", 10_000, seed: 7344, stalls: 0) == 9150
+}
