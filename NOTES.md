@@ -1,8 +1,7 @@
 # Notes
 
 ## Open questions
-- **How thin does a newly arrived cloud have to be?** For now it's enough that the last 1,000 shots show it isn't opaque. So at night, earlier shots can leave the air clear above a low cloud of depth 1.5, though that air would be unseen in a steady sky.
-- **Which wins where a thin new cloud could hide an opaque one?** By day, a low cloud deeper than about 1.1 and its filter leave the last shots too little light to show an opaque cloud high up. For now rule 4 wins, and the air is unseen from that height. `daylight 1` with `cloud 300..360 depth 1.3 shots 9001..10000` is clear to 12,630 m.
+None.
 
 ## Rules that must always hold
 1. Each accepted shot is added exactly once, and every other shot is counted as lost or rejected.
@@ -16,6 +15,9 @@
 9. A layer that one filter's shots show isn't reported as clear because the others saw an empty sky, apart from under 300 m at its edges.
 10. No air is clear above a layer that stopped the laser.
 11. The rules that make air unseen never hide a layer, and never make air clear.
+12. With `--every`, each shot counts in exactly one period, and asking for periods never changes the whole run's report.
+13. A layer is never "no longer found" until all of its heights have been seen clear.
+14. Every rule about a run's report holds for each period's, and many periods take no more memory than a few.
 
 ## Other rules
 - If cloud overwhelms even the darkest filter, the laser is stopped, and the report is made from the shots so far.
@@ -32,6 +34,8 @@
 - So that rule 4 holds, clean air also reads as unseen above cloud from a depth of about 1.15 in all, and above faint layers from about 1.8. That falls to 0.7 where the layers' own echoes can't settle it, as when a cloud is too bright to measure or touches a faint layer.
 - A layer that shows through an opaque cloud is reported.
 - The last 1,000 shots include any that were lost or rejected. A layer is new if they differ from the whole run by six standard errors and 2%, in its echo or in the light above it. New ash is judged as new cloud is.
+- A new cloud counts as thin if the last 1,000 shots show that it isn't opaque. So at night, earlier shots can leave the air clear above a low cloud of depth 1.5, though that air would be unseen in a steady sky.
+- Where a thin new cloud could hide an opaque one, rule 4 wins. By day, a low cloud deeper than about 1.1 and its filter leave the last shots too little light to show an opaque cloud high up, and the air is unseen from that height. `daylight 1` with `cloud 300..360 depth 1.3 shots 9001..10000` is clear to 12,630 m.
 - Above a new layer that may be opaque, air is unseen from the layer's base. If the layer is too brief to have a row in the report, that cuts a clear band in two, and the lower part takes the first test for a shadow.
 - In judging whether layers could be opaque, each is supposed to be cloud, which takes 18 units of light for each that it sends back. Where a faint layer and a cloud touch, both are supposed to be ash.
 - A layer directly under any unseen band, including one in shadow, is marked "top not seen".
@@ -42,3 +46,7 @@
 - A line of a sky ends at a carriage return, a line feed, or the two in that order. The other order ends two lines.
 - Layers in a sky may overlap, and then they add up. An optical depth is at most 1,000.
 - A run has from 1 to 4,294,967,295 shots, which is what the laser's counter holds.
+- Periods are laid out over the shots that were asked for. So one in which the laser is stopped can have fewer than 1,000 shots, or run a few past its planned end, and it never joins the period before.
+- A period is written once a later shot has been read, or the run is over. If it can't be written, the laser is stopped.
+- A run of one period still prints that period, the whole run and the layers over time.
+- A layer above 18 km has no row in the layers over time, since it has none in a period's table.
