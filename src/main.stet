@@ -2,7 +2,7 @@
 import cli
 import io
 import ./arrivals
-import ./driver
+import ./driver { Ending }
 import ./fit
 import ./hardware { Lidar }
 import ./layers
@@ -33,6 +33,27 @@ Options is cli.Cli { sky_file as "SKY", stalls as "--stalls PERCENT" }
 fn read_sky(file: cli.FileOrDash?) -> sky.Sky {
   input = io.reader_or_stdin(file?.path())
   sky.parse(input.read_all().utf8_lossy())
+}
+
+fn profile_of(tally: Tally) -> List<profile.Height> {
+  profile.join(tally, fit.best_fit(tally)?.gain)
+}
+
+// A summary and a table, with the findings that the table was made from.
+data Report { text: Text, findings: List<layers.Finding> }
+
+fn report_on(tally: Tally, ending: Ending) -> Report {
+  best_fit = fit.best_fit(tally)
+  heights = profile.join(tally, best_fit?.gain)
+  found = passing.add_layers(layers.classify(heights), heights, tally, best_fit)
+  gain_error = best_fit?.gain_error() else 0.0
+  shaded = shadows.mark(found, heights, gain_error)
+  lit = opacity.hide_unlit(opacity.hide_doubtful(shaded, heights, gain_error), heights)
+  current = arrivals.hide_blocked(lit, heights, tally, best_fit)
+  findings = shadows.mark_above_layers(current, heights)
+  proof opacity.whole_bands_keep_light(current, findings, heights)
+  text = report.run_summary(tally, best_fit, ending) + "\n" + report.layer_table(findings)
+  Report { text, findings }
 }
 
 spec fn is_the_joined_profile(heights: [profile.Height]) -> Bool {
@@ -99,19 +120,10 @@ fn main() -> u8 {
     driver.acquire(options.shots, edit tally)
   }
 
-  best_fit = fit.best_fit(tally)
-  heights = profile.join(tally, best_fit?.gain)
   output = if options.profile {
-    report.profile_csv(heights)
+    report.profile_csv(profile_of(tally))
   } else {
-    found = passing.add_layers(layers.classify(heights), heights, tally, best_fit)
-    gain_error = best_fit?.gain_error() else 0.0
-    shaded = shadows.mark(found, heights, gain_error)
-    lit = opacity.hide_unlit(opacity.hide_doubtful(shaded, heights, gain_error), heights)
-    current = arrivals.hide_blocked(lit, heights, tally, best_fit)
-    findings = shadows.mark_above_layers(current, heights)
-    proof opacity.whole_bands_keep_light(current, findings, heights)
-    report.run_summary(tally, best_fit, ending) + "\n" + report.layer_table(findings)
+    report_on(tally, ending).text
   }
 
   io.write_stdout(output) catch e { return io.report(3, "ash-lidar: output was lost: {e}") }
