@@ -22,6 +22,18 @@ spec fn were_shots_in_order() -> Bool {
 }
 
 pub fn acquire(shots: u32, edit tally: Tally) -> Ending {
+  claim never allocates
+
+  acquire_with(shots, edit tally, (_, _) => {})
+}
+
+// Also passes each shot to `on_shot`, once the detector is safe and the buffer is free, with how
+// the run stands after it. If that fails, the laser is left for the caller to stop.
+pub fn acquire_with<E>(
+  shots: u32,
+  edit tally: Tally,
+  on_shot: fn(Frame, Ending) fails E,
+) -> Ending {
   require tally.fired == 0
 
   // Only a full buffer is read, and it's read and recorded once before it's given back.
@@ -45,13 +57,16 @@ pub fn acquire(shots: u32, edit tally: Tally) -> Ending {
       or (last Lidar.is_full(buffer) returned false and is_next_in_turn(buffer))
   }
 
-  claim last Lidar.wait returned :finished and is_each_fetch_finished()
+  claim if succeeds { last Lidar.wait returned :finished }
+  claim is_each_fetch_finished()
 
   // No shot that was read is counted as lost.
   claim if were_shots_in_order() { tally.fired - tally.lost == Lidar.fetch.calls.size }
 
   // The shots that are accounted for are those that the laser says it fired.
-  claim last Lidar.shots_fired returned fired and tally.fired == fired
+  claim if succeeds {
+    last Lidar.shots_fired returned fired and tally.fired == fired
+  }
 
   // The recent shots are the last 1,000 of those that were asked for.
   claim tally.recent_after == max(shots - 1000, 0)
@@ -61,7 +76,7 @@ pub fn acquire(shots: u32, edit tally: Tally) -> Ending {
     asked == shots and filter == :dark and Lidar.start never called
   }
 
-  claim (result == :stopped_for_safety) == (Lidar.stop called)
+  claim if succeeds { (result == :stopped_for_safety) == (Lidar.stop called) }
 
   // The laser is only stopped for a shot that overwhelmed the darkest filter.
   claim before Lidar.stop() {
@@ -78,8 +93,6 @@ pub fn acquire(shots: u32, edit tally: Tally) -> Ending {
       Lidar.stop called or (last Lidar.select(chosen) returned _ and chosen == :dark)
     }
   }
-
-  claim never allocates
 
   var protection = Protection(), frame = Frame {}, next = Buffer.ping, ending = Ending.complete
   tally.open(shots)
@@ -108,6 +121,7 @@ pub fn acquire(shots: u32, edit tally: Tally) -> Ending {
       tally.record(frame)
       Lidar.release(next)
       next = next.other()
+      on_shot(frame, ending)
     }
   }
 

@@ -59,6 +59,30 @@ test "fog that overwhelms the darkest filter stops the laser" {
   expect ending == :stopped_for_safety and 1 <= tally.accepted() <= 2
 }
 
+test "each shot that's read is passed on, after its buffer is given back" {
+  var tally = Tally(), passed_on = List<u32>()
+  with Lidar = Instrument(parse(""), 1, each(0, 100)) {
+    _ = acquire_with(150, edit tally, (frame, ending) => {
+      passed_on.push(frame.shot)
+      expect ending == :complete and Lidar.release.calls.size == passed_on.size
+    })
+  }
+
+  expect passed_on.size == 150 - tally.lost and passed_on.is_sorted()
+}
+
+test "the run is said to be stopped from the shot that stopped it" {
+  var tally = Tally(), endings = List<Ending>()
+  _ = with Lidar = Instrument(parse("cloud 0..200 depth 30 shots 5..150"), 1, 100) {
+    acquire_with(150, edit tally, (frame, ending) => {
+      expect (ending == :stopped_for_safety) == (frame.shot >= 5)
+      endings.push(ending)
+    })
+  }
+
+  expect endings.count(ending => ending == :stopped_for_safety) == 2
+}
+
 // A digitizer whose laser can fire during any of the driver's calls. The simulator's only fires
 // while the driver waits or reads. Each shot leaves a mark in a gate of its own.
 type Burst = Int where 0 <= it <= 3
