@@ -36,18 +36,19 @@ pub fn acquire_with<E>(
 ) -> Ending {
   require tally.fired == 0
 
-  // Only a full buffer is read, and it's read and recorded once before it's given back.
+  // Only a full buffer is read, and it's read and recorded once before it's given back. `on_shot`
+  // can't reach this tally, so what it records in one of its own doesn't count.
   claim before Lidar.fetch(buffer, _) { last Lidar.is_full(buffer) returned true }
   claim before Lidar.release(buffer) {
     last Lidar.fetch(buffer, _) returned _
       and Lidar.fetch.calls.size == Lidar.release.calls.size + 1
       and Tally.record.calls.size == Lidar.fetch.calls.size
-  }
+  } except [on_shot]
 
   // What's recorded is what was read.
   claim before Tally.record(_, recorded) {
     last Lidar.fetch(_, fetched) returned _ and identical(recorded, fetched)
-  }
+  } except [on_shot]
 
   // Every filled buffer is read: they're taken in the order that they fill, the driver only waits
   // when the next one is empty, and it only ends once the laser has stopped and both are free.
@@ -58,7 +59,7 @@ pub fn acquire_with<E>(
   }
 
   claim if succeeds { last Lidar.wait returned :finished }
-  claim is_each_fetch_finished()
+  claim is_each_fetch_finished() except [on_shot]
 
   // No shot that was read is counted as lost.
   claim if were_shots_in_order() { tally.fired - tally.lost == Lidar.fetch.calls.size }
@@ -92,7 +93,7 @@ pub fn acquire_with<E>(
     if last Tally.record(_, recorded) returned _ and is_overwhelming(recorded) {
       Lidar.stop called or (last Lidar.select(chosen) returned _ and chosen == :dark)
     }
-  }
+  } except [on_shot]
 
   var protection = Protection(), frame = Frame {}, next = Buffer.ping, ending = Ending.complete
   tally.open(shots)
