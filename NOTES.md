@@ -50,3 +50,4 @@ None.
 - A period is written once a later shot has been read, or the run is over. If it can't be written, the laser is stopped.
 - A run of one period still prints that period, the whole run and the layers over time.
 - A layer above 18 km has no row in the layers over time, since it has none in a period's table.
+- A period's number has commas, as the report's other numbers do: `Period 1,000`.

@@ -1,4 +1,4 @@
-// ash-lidar [SKY] [--shots N] [--seed N] [--stalls PERCENT] [--profile]
+// ash-lidar [SKY] [--shots N] [--seed N] [--stalls PERCENT] [--every N] [--profile]
 import cli
 import io
 import ./arrivals
@@ -8,6 +8,7 @@ import ./hardware { Lidar }
 import ./layers
 import ./opacity
 import ./passing
+import ./periods
 import ./profile
 import ./report
 import ./shadows
@@ -22,13 +23,16 @@ type Shots = u32 where it >= 1
 // layers.
 data Options {
   sky_file: cli.FileOrDash?,
-  shots: Shots = 10_000,  // how many shots to fire
-  seed: Int = 1,          // chooses the noise
-  stalls: Percent = 1,    // how often the computer is slow to empty a buffer
-  profile: Bool,          // print the joined profile as CSV, in place of the report
+  shots: Shots = 10_000,           // how many shots to fire
+  seed: Int = 1,                   // chooses the noise
+  stalls: Percent = 1,             // how often the computer is slow to empty a buffer
+  period_length: periods.Length?,  // also report on each period of N shots, from 1,000 up
+  profile: Bool,                   // print the joined profile as CSV, in place of the report
 }
 
-Options is cli.Cli { sky_file as "SKY", stalls as "--stalls PERCENT" }
+Options is cli.Cli {
+  sky_file as "SKY", stalls as "--stalls PERCENT", period_length as "--every N"
+}
 
 fn read_sky(file: cli.FileOrDash?) -> sky.Sky {
   input = io.reader_or_stdin(file?.path())
@@ -56,6 +60,34 @@ fn report_on(tally: Tally, ending: Ending) -> Report {
   Report { text, findings }
 }
 
+fn print_run(shots: u32, is_profile: Bool) -> Ending {
+  var tally = Tally()
+  ending = driver.acquire(shots, edit tally)
+  io.write_stdout(
+    if is_profile { report.profile_csv(profile_of(tally)) } else { report_on(tally, ending).text }
+  )
+
+  ending
+}
+
+fn print_period_reports(shots: u32, length: periods.Length) -> Ending {
+  var tally = Tally()
+  ending = periods.acquire(shots, length, edit tally, period => {
+    own = report_on(period.tally, period.ending)
+    io.write_stdout("{report.period_heading(period)}\n{own.text}\n")
+  })
+
+  io.write_stdout("Whole run\n{report_on(tally, ending).text}")
+  ending
+}
+
+fn observe(options: Options) -> Ending {
+  match options.period_length {
+    some(length) if not options.profile => print_period_reports(options.shots, length)
+    else => print_run(options.shots, options.profile)
+  }
+}
+
 spec fn is_the_joined_profile(heights: [profile.Height]) -> Bool {
   last profile.join returned joined and identical(heights, joined)
 }
@@ -67,12 +99,16 @@ spec fn only_doubts_air(before: [layers.Finding], after: [layers.Finding]) -> Bo
 }
 
 fn main() -> u8 {
-  // The profile is joined from the sums that were acquired, by the gain that was fitted to them.
+  // The sums that are fitted are the whole run's, or those of the period that has just ended.
+  claim before fit.best_fit(fitted) {
+    (last driver.acquire_with(_, acquired, _) returned _ and identical(fitted, acquired))
+      or (last Tally.close(closed, _) returned _ and identical(fitted, closed))
+  }
+
+  // The profile is joined from those sums, by the gain that was fitted to them.
   claim before profile.join(summed, gain) {
-    last driver.acquire(_, acquired) returned _
-      and identical(summed, acquired)
-      and last fit.best_fit(fitted) returned best
-      and identical(fitted, acquired)
+    last fit.best_fit(fitted) returned best
+      and identical(summed, fitted)
       and identical(gain, best?.gain)
   }
 
@@ -103,8 +139,7 @@ fn main() -> u8 {
 
   // Nor air above a layer that stopped the laser.
   claim before report.layer_table(reported) {
-    last driver.acquire(_, acquired) returned _
-      and arrivals.is_clear_only_under_glare(reported, acquired)
+    last fit.best_fit(fitted) returned _ and arrivals.is_clear_only_under_glare(reported, fitted)
   }
 
   options = cli.read<Options>("ash-lidar") catch e { return cli.report(e) }
@@ -115,18 +150,9 @@ fn main() -> u8 {
     }
   }
 
-  var tally = Tally()
   ending = with Lidar = Instrument(overhead, options.seed, options.stalls) {
-    driver.acquire(options.shots, edit tally)
+    observe(options) catch e { return io.report(3, "ash-lidar: output was lost: {e}") }
   }
-
-  output = if options.profile {
-    report.profile_csv(profile_of(tally))
-  } else {
-    report_on(tally, ending).text
-  }
-
-  io.write_stdout(output) catch e { return io.report(3, "ash-lidar: output was lost: {e}") }
 
   match ending {
     :complete => 0

@@ -128,3 +128,45 @@ test "nor is a layer on an opaque cloud that's too bright to measure" with scena
     expect text.contains("300  clear\n") and text.count("clear") == 1
   })
 }
+
+test "a period has from 1,000 to 4,294,967,295 shots" with scenarios {
+  with_tool(() => {
+    for length in ["999", "0", "-1000", "4294967296", "1,000", "1e3", ""] {
+      refusal = run_command("clear --every {length}")
+      expect refusal.exit_code == 2 and refusal.stdout == "" and refusal.stderr.contains("--every")
+    }
+
+    for length in ["1000", "4294967295"] {
+      expect run_command("clear --shots 1 --every {length}").exit_code == 0
+    }
+  })
+}
+
+test "a run of one period has the same report as that period" with scenarios {
+  with_tool(() => {
+    sky = "ash 4200..4800 depth 0.02\ncloud 600..900 depth 9 shots 201..1200"
+    alone = run_command("--shots 1200", input: sky).stdout
+    expect run_command("--shots 1200 --every 1000", input: sky).stdout
+      .starts_with("Period 1: shots 1 to 1,200\n{alone}\nWhole run\n{alone}")
+  })
+}
+
+test "only the last period and the whole run are stopped early" with scenarios {
+  with_tool(() => {
+    sky = "cloud 0..200 depth 30 shots 1010..9000"
+    run = run_command("--every 1000", input: sky)
+    [first, second] = run.stdout.split_text("Period 2: shots 1,001 to 1,014\n").list() else {
+      panic("{run.stdout}")
+    }
+
+    expect run.exit_code == 1 and not first.contains("Stopped early")
+    expect second.count("Stopped early") == 2 and not second.contains("Period")
+    expect second.contains("\n\nWhole run\n{run_command("", input: sky).stdout}")
+  })
+}
+
+test "a period whose shots were all lost has no clear air" {
+  var tally = Tally()
+  tally.close(1000)
+  expect report_on(tally, :complete).findings.all(finding => finding is :unseen)
+}

@@ -6,8 +6,14 @@ import ./driver { Ending }
 import ./fit { Fit }
 import ./hardware { Filter, base_of, gate_meters }
 import ./layers { Finding }
+import ./periods { Period }
 import ./profile { Height }
 import ./tally { Tally }
+
+pub fn period_heading(period: Period) -> Text {
+  shots = "{period.first_shot().with_commas()} to {period.last_shot().with_commas()}"
+  "Period {period.number.with_commas()}: shots {shots}"
+}
 
 pub fn run_summary(tally: Tally, fit: Fit?, ending: Ending) -> Text {
   var text =
