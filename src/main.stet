@@ -81,10 +81,18 @@ fn print_period_reports(shots: u32, length: periods.Length) -> Ending {
   ending
 }
 
+fn print_period_profiles(shots: u32, length: periods.Length) -> Ending {
+  var tally = Tally()
+  periods.acquire(shots, length, edit tally, period => {
+    io.write_stdout(report.period_csv(period, profile_of(period.tally)))
+  })
+}
+
 fn observe(options: Options) -> Ending {
   match options.period_length {
-    some(length) if not options.profile => print_period_reports(options.shots, length)
-    else => print_run(options.shots, options.profile)
+    none => print_run(options.shots, options.profile)
+    some(length) if options.profile => print_period_profiles(options.shots, length)
+    some(length) => print_period_reports(options.shots, length)
   }
 }
 
@@ -113,7 +121,7 @@ fn main() -> u8 {
   }
 
   // That profile is the one that's printed, or searched for layers.
-  claim before report.profile_csv(printed) { is_the_joined_profile(printed) }
+  claim before report.csv_rows(_, printed) { is_the_joined_profile(printed) }
   claim before passing.add_layers(found, _, _, _) {
     last layers.classify(searched) returned findings
       and is_the_joined_profile(searched)

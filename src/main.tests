@@ -165,6 +165,33 @@ test "only the last period and the whole run are stopped early" with scenarios {
   })
 }
 
+test "the periods' profiles follow one another, under one header" with scenarios {
+  with_tool(() => {
+    sky = "ash 4200..4800 depth 0.1 shots 1001..2100"
+    run = run_command("--shots 2100 --every 1000 --profile", input: sky)
+    alone = run_command("--shots 1000 --profile", input: sky)
+    (lines, first) = (run.stdout.lines(), alone.stdout.lines())
+    expect run.exit_code == 0 and lines.size == 1401
+    expect lines[0] == "first_shot,last_shot,{first[0]}"
+    for at in 0..700 {
+      expect lines[1 + at] == "1,1000,{first[1 + at]}"
+      expect lines[701 + at].starts_with("1001,2100,{30 * at},")
+    }
+
+    // The ash's own ratio is 4.8 at its base. Over the whole run it would be 3.
+    ratio = lines[701 + 140].split(',').last()?.to_float() else panic("no ratio")
+    expect 4.5 < ratio < 5.0
+  })
+}
+
+test "a stopped run's profiles end at the last shot fired" with scenarios {
+  with_tool(() => {
+    run = run_command("--every 1000 --profile", input: "cloud 0..200 depth 30 shots 1010..9000")
+    lines = run.stdout.lines()
+    expect run.exit_code == 1 and lines.size == 1401 and lines[701] == "1001,1014,0,saturated,,,"
+  })
+}
+
 test "a period whose shots were all lost has no clear air" {
   var tally = Tally()
   tally.close(1000)

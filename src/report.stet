@@ -89,10 +89,20 @@ fn feet(gates: Int) -> Text {
   ((gates * gate_meters * 1000 + 1524) / 3048 * 10).with_commas()
 }
 
-pub fn profile_csv(heights: [Height]) -> Text {
-  var csv = "base_m,source,photons,standard_error,ratio_to_clear_air\n"
+const profile_columns = "base_m,source,photons,standard_error,ratio_to_clear_air"
+
+pub fn profile_csv(heights: [Height]) -> Text { "{profile_columns}\n" + csv_rows("", heights) }
+
+// Returns this period's part of a CSV, which has one header for them all.
+pub fn period_csv(period: Period, heights: [Height]) -> Text {
+  header = if period.number == 1 { "first_shot,last_shot,{profile_columns}\n" } else { "" }
+  header + csv_rows("{period.first_shot()},{period.last_shot()},", heights)
+}
+
+fn csv_rows(first_cells: Str, heights: [Height]) -> Text {
+  var csv = ""
   for height in heights {
-    csv.add("{base_of(height.gate)},")
+    csv.add("{first_cells}{base_of(height.gate)},")
     if height.reading.echo() is some(echo) {
       source = if echo.uses_analog { "analog" } else { "counter" }
       ratio = echo.photons / air.clear_echo(height.gate)
