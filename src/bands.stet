@@ -13,7 +13,7 @@ pub table Kind | label: Str {
   shadowed     | "unseen"
 }
 
-fn kind_of(finding: Finding) -> Kind {
+pub fn kind_of(finding: Finding) -> Kind {
   match finding {
     :clear => :clear
     :faint_layer(_) => :faint_layer
