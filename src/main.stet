@@ -5,6 +5,7 @@ import ./arrivals
 import ./driver { Ending }
 import ./fit
 import ./hardware { Lidar }
+import ./history { History }
 import ./layers
 import ./opacity
 import ./passing
@@ -26,7 +27,7 @@ data Options {
   shots: Shots = 10_000,           // how many shots to fire
   seed: Int = 1,                   // chooses the noise
   stalls: Percent = 1,             // how often the computer is slow to empty a buffer
-  period_length: periods.Length?,  // also report on each period of N shots, from 1,000 up
+  period_length: periods.Length?,  // also report on each period of N shots
   profile: Bool,                   // print the joined profile as CSV, in place of the report
 }
 
@@ -71,13 +72,16 @@ fn print_run(shots: u32, is_profile: Bool) -> Ending {
 }
 
 fn print_period_reports(shots: u32, length: periods.Length) -> Ending {
-  var tally = Tally()
+  var tally = Tally(), history = History()
   ending = periods.acquire(shots, length, edit tally, period => {
     own = report_on(period.tally, period.ending)
+    history.add(period.first_shot(), period.last_shot(), own.findings)
     io.write_stdout("{report.period_heading(period)}\n{own.text}\n")
   })
 
-  io.write_stdout("Whole run\n{report_on(tally, ending).text}")
+  whole = report_on(tally, ending)
+  over_time = report.history_table(history.layers())
+  io.write_stdout("Whole run\n{whole.text}\nLayers over time\n{over_time}")
   ending
 }
 

@@ -5,6 +5,7 @@ import ./bands { Band, Kind, group, reported_gates }
 import ./driver { Ending }
 import ./fit { Fit }
 import ./hardware { Filter, base_of, gate_meters }
+import ./history { Layer }
 import ./layers { Finding }
 import ./periods { Period }
 import ./profile { Height }
@@ -80,6 +81,27 @@ fn strength(findings: [Finding]) -> Text {
   }
 
   if peak < 1.05 { "" } else { ", {peak.to_fixed(1)} times the air's echo" }
+}
+
+pub fn history_table(over_time: [Layer]) -> Text {
+  if over_time.is_empty() { return "No period had a layer.\n" }
+  var rows: List<List<Text>> = [
+    ["Base m", "Top m", "Base ft", "Top ft", "First shot", "Last shot", "Finding"],
+  ]
+  for layer in over_time {
+    Layer { band, sighting } = layer
+    rows.push([
+      meters(band.start),
+      meters(band.end),
+      feet(band.start),
+      feet(band.end),
+      sighting.first_shot.with_commas(),
+      sighting.last_shot.with_commas(),
+      "{band.kind.label}, {sighting.fate.label}",
+    ])
+  }
+
+  unicode.format_table(rows, [:right, :right, :right, :right, :right, :right])
 }
 
 fn meters(gates: Int) -> Text { (gates * gate_meters).with_commas() }

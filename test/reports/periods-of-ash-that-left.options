@@ -1,0 +1,1 @@
+--shots 3000 --every 1000

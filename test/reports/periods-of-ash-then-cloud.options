@@ -1,0 +1,1 @@
+--shots 2000 --every 1000

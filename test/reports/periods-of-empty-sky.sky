@@ -1,0 +1,1 @@
+daylight 1

@@ -1,0 +1,1 @@
+--shots 10000 --every 1000

@@ -1,0 +1,1 @@
+--shots 60000 --every 20000

@@ -1,0 +1,1 @@
+--shots 8000 --every 2000
