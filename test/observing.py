@@ -8,15 +8,23 @@ import subprocess
 GATE = 30
 
 
-def observe(sky, seed, shots, stalls):
-    """Returns the report's bands from the ground up, as (base, top, kind)."""
+def run_program(sky, seed, shots, stalls, *options):
     command = [os.environ["PROGRAM"], "--shots", str(shots), "--seed", str(seed), "--stalls", str(stalls)]
-    run = subprocess.run(command, input=sky, text=True, capture_output=True)
+    run = subprocess.run([*command, *options], input=sky, text=True, capture_output=True)
     assert run.returncode == (1 if "Stopped early" in run.stdout else 0), run.stderr
-    summary, table = run.stdout.replace(",", "").replace("and up", "inf").split("Finding\n")
+    return run.stdout
+
+
+def observe(sky, seed, shots, stalls):
+    return read_report(run_program(sky, seed, shots, stalls), shots)
+
+
+def read_report(report, shots):
+    """Returns the report's bands from the ground up, as (base, top, kind)."""
+    summary, table = report.replace(",", "").replace("and up", "inf").split("Finding\n")
 
     fired, accepted, rejected, lost = map(int, re.findall(r"\d+", summary.splitlines()[0]))
-    assert fired == accepted + rejected + lost and (fired == shots or run.returncode == 1)
+    assert fired == accepted + rejected + lost and (fired == shots or "Stopped early" in summary)
     assert accepted == sum(map(int, re.findall(r"^  (\d+) with", summary, re.M)))
 
     rows = [line.split() for line in reversed(table.splitlines())]
