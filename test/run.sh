@@ -25,6 +25,19 @@ expect_text out '4,200   4,800   13,780  15,750  faint layer'
 expect_exit 0 "$PROGRAM" sky --profile
 expect_text out '4200,counter,'
 
+# The longest run would take days. So this only ends if periods are written as they end, and if the
+# run ends once nobody is reading them.
+for options in "" --profile; do
+  {
+    code=0
+    timeout 60 "$PROGRAM" sky --shots 4294967295 --every 1000 $options 2> err || code=$?
+    echo "exit code $code" > status
+  } | head -n 2 > out
+  expect_text status 'exit code 3'
+  expect_text err 'output was lost'
+  expect_text out "$(if [ -z "$options" ]; then echo 'shots 1 to 1,000'; else echo '1,1000,0,'; fi)"
+done
+
 expect_exit 2 "$PROGRAM" missing
 expect_text err 'no such file or folder'
 
