@@ -61,7 +61,11 @@ fn Period.record(edit self, frame: Frame, ending: Ending) {
     }
   }
 
+  claim @first_shot() == (old self).first_shot()
   claim @last_shot() == max((old self).last_shot(), frame.shot)
+
+  // The period in which the laser is stopped is the last.
+  claim @ends_at == if ending == :stopped_for_safety { none } else { old @ends_at }
   claim never allocates
 
   if frame.shot > @earlier_shots {
@@ -73,9 +77,25 @@ fn Period.record(edit self, frame: Frame, ending: Ending) {
   if ending == :stopped_for_safety { @ends_at = none }
 }
 
+// Whether this period begins with the shot after the last one that was closed, or else at `start`.
+spec fn follows(period: Period, start: Int) -> Bool {
+  (Period.close never called and period.first_shot() == start)
+    or (last Period.close(previous, _, _) returned _
+      and period.first_shot() == previous.last_shot() + 1)
+}
+
 // Hands over every period that ends before this shot. Lost shots can span more than one.
 fn Period.move_to<E>(edit self, shot: u32, plan: Plan, on_period: fn(Period) fails E) {
+  // There's no gap or overlap between them, or before the one that's left open.
+  claim before Period.close(period, _, _) { follows(period, (old self).first_shot()) }
+  claim if succeeds { follows(self, (old self).first_shot()) }
+
+  // None is closed anywhere but at its end, or before a later shot has been fired.
+  claim before Period.close(period, end, _) { period.ends_at == end and end < shot }
+
   while @ends_at is some(end) and end < shot {
+    invariant follows(self, (old self).first_shot())
+
     @close(end, on_period)
     self = Period(@number + 1, end, plan)
   }
@@ -94,6 +114,18 @@ pub fn acquire<E>(
   edit tally: Tally,
   on_period: fn(Period) fails E,
 ) -> Ending {
+  // What a period records is what was read, and the last period ends with the last shot fired.
+  claim before Period.record(_, recorded, _) {
+    last Lidar.fetch(_, fetched) returned _ and identical(recorded, fetched)
+  }
+
+  claim if succeeds {
+    last Period.close(period, _, _) returned _ and period.last_shot() == tally.fired
+  }
+
+  // The laser is never left firing.
+  claim Lidar.stop called or last Lidar.wait returned :finished
+
   plan = Plan { shots, length }
   var period = Period(1, 0, plan)
   ending = driver.acquire_with(shots, edit tally, (frame, ending_so_far) => {
