@@ -17,7 +17,15 @@ pub data Layer { band: Band, sighting: Sighting }
 // The sightings of one kind of layer, for each height that a table has.
 type Trail { kind: Kind, sightings: [Sighting?; reported_gates] = [none; reported_gates] }
 
+spec fn Trail.is_gone(self, at: Int) -> Bool { @sightings[at]?.fate == Fate.gone }
+
 fn Trail.add(edit self, first_shot: Int, last_shot: Int, findings: [Finding]) {
+  claim @kind == old @kind and every at in 0..reported_gates {
+    if @is_gone(at) {
+      findings[at] is :clear or ((old self).is_gone(at) and kind_of(findings[at]) != @kind)
+    }
+  }
+
   for at in 0..reported_gates {
     if kind_of(findings[at]) == @kind {
       since = @sightings[at]?.first_shot else first_shot
@@ -31,6 +39,13 @@ fn Trail.add(edit self, first_shot: Int, last_shot: Int, findings: [Finding]) {
 
 // Returns each unbroken stretch of heights that ever had this kind of layer, from the ground up.
 fn Trail.layers(self) -> List<Layer> {
+  claim every layer in result {
+    layer.band.kind == @kind
+      and if layer.sighting.fate == :gone {
+        every at in layer.band.start..layer.band.end { 0 <= at < reported_gates and @is_gone(at) }
+      }
+  }
+
   var stretches = List<Layer>()
   for at, height in @sightings {
     sighting = height else continue
@@ -61,7 +76,27 @@ table fate_of_both(one: Fate, other: Fate) -> Fate {
   _            | _            => :hidden
 }
 
-pub type History { faint: Trail, cloud: Trail }
+// Some period's table had this height clear, and no later one had this kind of layer there.
+spec fn is_seen_clear(tables: [List<Finding>], kind: Kind, at: Int) -> Bool {
+  any period in 0..tables.size {
+    tables[period].get(at) is some(:clear) and every later in period + 1..tables.size {
+      tables[later].get(at) is some(finding) and kind_of(finding) != kind
+    }
+  }
+}
+
+spec fn is_true_to(trail: Trail, tables: [List<Finding>]) -> Bool {
+  every at in 0..reported_gates {
+    if trail.is_gone(at) { is_seen_clear(tables, trail.kind, at) }
+  }
+}
+
+pub type History {
+  faint: Trail,
+  cloud: Trail,
+  tables: ProofOnly<List<List<Finding>>> = proof_only([]),
+}
+  claim is_true_to(@faint, @tables) and is_true_to(@cloud, @tables)
 
 pub fn History.new() -> History {
   History { faint: Trail { kind: :faint_layer }, cloud: Trail { kind: :cloud } }
@@ -69,13 +104,22 @@ pub fn History.new() -> History {
 
 // Adds the findings of the next period, which had these shots.
 pub fn History.add(edit self, first_shot: Int, last_shot: Int, findings: [Finding]) {
+  claim identical(@tables, old @tables + [copy findings])
   claim never allocates
 
   @faint.add(first_shot, last_shot, findings)
   @cloud.add(first_shot, last_shot, findings)
+  @tables = proof_only(@tables + [copy findings])
 }
 
 // The highest base comes first, and on a tie the faint layer does.
 pub fn History.layers(self) -> List<Layer> {
+  // A layer is never "no longer found" until all of its heights have been seen clear.
+  claim every layer in result {
+    if layer.sighting.fate == :gone {
+      every at in layer.band.start..layer.band.end { is_seen_clear(@tables, layer.band.kind, at) }
+    }
+  }
+
   (@faint.layers() + @cloud.layers()).sorted_by(layer => -layer.band.start)
 }

@@ -154,6 +154,11 @@ fn main() -> u8 {
     last fit.best_fit(fitted) returned _ and arrivals.is_clear_only_under_glare(reported, fitted)
   }
 
+  // The layers over time are made from the findings that the periods' tables show.
+  claim before History.add(_, _, _, added) {
+    last report.layer_table(reported) returned _ and identical(added, reported)
+  }
+
   options = cli.read<Options>("ash-lidar") catch e { return cli.report(e) }
   overhead = read_sky(options.sky_file) catch e {
     return match e {
