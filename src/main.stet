@@ -72,6 +72,13 @@ fn print_run(shots: u32, is_profile: Bool) -> Ending {
 }
 
 fn print_period_reports(shots: u32, length: periods.Length) -> Ending {
+  // The last report is of the whole run's own sums.
+  claim if succeeds {
+    last periods.acquire(_, _, acquired, _) returned _
+      and last report_on(reported, _) returned _
+      and identical(reported, acquired)
+  }
+
   var tally = Tally(), history = History()
   ending = periods.acquire(shots, length, edit tally, period => {
     own = report_on(period.tally, period.ending)
