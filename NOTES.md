@@ -1,14 +1,14 @@
 # Notes
 
 ## Open questions
-None.
+- Should `--filter` hold even when cloud overwhelms the detector? The ticket says that the run is taken through that filter, but rule 5 must always hold. So the darkest filter still goes in, and such a run has rejected shots and more than one filter in its summary. The other way to keep rule 5 would be to stop the laser.
 
 ## Rules that must always hold
 1. Each accepted shot is added exactly once, and every other shot is counted as lost or rejected.
 2. Shots taken through different filters are never summed together uncorrected.
 3. Saturated heights are left out of the fit.
 4. Air above an opaque cloud, which has an optical depth of 3 or more, is reported as unseen, and never as clear, unless the cloud had gaps. Gaps count for nothing if it was there for all of the last 1,000 shots.
-5. Once a shot has overwhelmed the detector, no more are asked for until the darkest filter is on its way or the laser is stopped.
+5. Once a shot has overwhelmed the detector, no more are asked for until the darkest filter is on its way or the laser is stopped. That holds with `--filter` too.
 6. Layers are reported at their true heights, and an empty sky has none.
 7. A long run takes no more memory than a short one.
 8. Between faint layers of ash, 300 m or more of ash that's twice as bright as the air is never reported as clear.
@@ -18,12 +18,15 @@ None.
 12. With `--every`, each shot counts in exactly one period, and asking for periods never changes the whole run's report.
 13. A layer is never "no longer found" until all of its heights have been seen clear.
 14. Every rule about a run's report holds for each period's, and many periods take no more memory than a few.
+15. With `--filter`, no shot is taken through a lighter filter than the one that was asked for.
 
 ## Other rules
 - If cloud overwhelms even the darkest filter, the laser is stopped, and the report is made from the shots so far.
 - No layer is named "ash", since one wavelength can't tell it from thin ice cloud.
 - Heights are above the instrument, in steps of 30 m. The report goes to 18 km, and the profile to 21 km.
-- A run begins behind the darkest filter. A filter comes out after 16 shots in a row that would fit three quarters of the analog scale without it, so a clear sky is first seen unfiltered at about shot 58.
+- Without `--filter`, a run begins behind the darkest filter. A filter comes out after 16 shots in a row that would fit three quarters of the analog scale without it, so a clear sky is first seen unfiltered at about shot 58.
+- With `--filter`, a run begins behind that filter, and only a shot that clips moves the wheel from it. The filters then come out in the usual way, as far as the chosen one. So a darker one stays in for as long as the sky would fill over three quarters of the scale through the next.
+- `--filter` takes its four values only as they're written, so `06` and `+6` are refused.
 - The wheel takes three shots to move, and those shots are rejected.
 - A shot that clips is still accepted. Its clipped heights are taken from the darker filters, and are reported as cloud if none of those measured them.
 - The counter is saturated at 30 counts in a gate, and the analog channel at code 4,095.
