@@ -1,5 +1,5 @@
 // Runs the laser, and collects its shots from the two buffers.
-import ./hardware { Buffer, Frame, Lidar }
+import ./hardware { Buffer, Filter, Frame, Lidar }
 import ./protection { Protection, is_overwhelming, would_fit }
 import ./tally { Tally }
 
@@ -21,16 +21,19 @@ spec fn were_shots_in_order() -> Bool {
     }
 }
 
-pub fn acquire(shots: u32, edit tally: Tally) -> Ending {
+// `chosen` is the operator's filter. The run only leaves it for a darker one, to protect the
+// detector.
+pub fn acquire(shots: u32, chosen: Filter?, edit tally: Tally) -> Ending {
   claim never allocates
 
-  acquire_with(shots, edit tally, (_, _) => {})
+  acquire_with(shots, chosen, edit tally, (_, _) => {})
 }
 
 // Also passes each shot to `on_shot`, once the detector is safe and the buffer is free, with how
 // the run stands after it. If that fails, the laser is left for the caller to stop.
 pub fn acquire_with<E>(
   shots: u32,
+  chosen: Filter?,
   edit tally: Tally,
   on_shot: fn(Frame, Ending) fails E,
 ) -> Ending {
@@ -72,9 +75,10 @@ pub fn acquire_with<E>(
   // The recent shots are the last 1,000 of those that were asked for.
   claim tally.recent_after == max(shots - 1000, 0)
 
-  // The laser is started once, behind the darkest filter, and a stop is reported.
+  // The laser is started once, behind the chosen filter or else the darkest, and a stop is
+  // reported.
   claim before Lidar.start(asked, filter) {
-    asked == shots and filter == :dark and Lidar.start never called
+    asked == shots and filter == (chosen else :dark) and Lidar.start never called
   }
 
   claim if succeeds { (result == :stopped_for_safety) == (Lidar.stop called) }
@@ -84,18 +88,19 @@ pub fn acquire_with<E>(
     last Lidar.fetch(_, fetched) returned _ and is_overwhelming(fetched) and fetched.filter == :dark
   }
 
-  claim before Lidar.select(chosen) {
-    last Lidar.fetch(_, fetched) returned _ and (chosen == :dark or would_fit(fetched, chosen))
+  claim before Lidar.select(filter) {
+    last Lidar.fetch(_, fetched) returned _ and (filter == :dark or would_fit(fetched, filter))
   }
 
   // A free buffer lets another shot reach the detector, so protection comes first.
   claim before Lidar.release(_) {
     if last Tally.record(_, recorded) returned _ and is_overwhelming(recorded) {
-      Lidar.stop called or (last Lidar.select(chosen) returned _ and chosen == :dark)
+      Lidar.stop called or (last Lidar.select(filter) returned _ and filter == :dark)
     }
   } except [on_shot]
 
-  var protection = Protection(), frame = Frame {}, next = Buffer.ping, ending = Ending.complete
+  var protection = Protection(chosen), frame = Frame {}, next = Buffer.ping
+  var ending = Ending.complete
   tally.open(shots)
   Lidar.start(shots, protection.wanted)
   while Lidar.wait() == :interrupt {

@@ -4,9 +4,15 @@ import ./simulator/detector { true_gain }
 import ./simulator/instrument { Instrument, Percent }
 import ./simulator/sky { parse }
 
-fn run(sky: Str, shots: u32, seed: Int = 1, stalls: Percent = 0) -> (Tally, Ending) {
+fn run(
+  sky: Str,
+  shots: u32,
+  seed: Int = 1,
+  stalls: Percent = 0,
+  chosen: Filter? = none,
+) -> (Tally, Ending) {
   var tally = Tally()
-  ending = with Lidar = Instrument(parse(sky), seed, stalls) { acquire(shots, edit tally) }
+  ending = with Lidar = Instrument(parse(sky), seed, stalls) { acquire(shots, chosen, edit tally) }
   (tally, ending)
 }
 
@@ -21,7 +27,7 @@ test "a clear sky loses only the shots that the wheel spoils" {
 test "however the computer stalls, each buffer that's filled is recorded once" {
   var tally = Tally()
   with Lidar = Instrument(parse(""), each(1..4), each(30, 100)) {
-    expect acquire(150, edit tally) == :complete
+    expect acquire(150, none, edit tally) == :complete
     buffers = Lidar.release.calls.map(call => call.args.buffer)
     expect tally.accepted() + tally.rejected == buffers.size
     for at, buffer in buffers { expect Int(buffer) == at % 2 }
@@ -59,10 +65,35 @@ test "fog that overwhelms the darkest filter stops the laser" {
   expect ending == :stopped_for_safety and 1 <= tally.accepted() <= 2
 }
 
+test "a chosen filter is in place for the first shot, and stays however dim the sky is" {
+  chosen = each(Filter.all)
+  (tally, ending) = run("", 100, chosen: chosen)
+  expect ending == :complete and tally.through(chosen).shots == 100
+}
+
+test "a cloud that overwhelms a chosen filter brings in the darkest, until it has gone" {
+  chosen = each(Filter.open, :light, :medium)
+  var tally = Tally(), frames = List<Frame>()
+  sky = parse("cloud 900..1200 depth 9 shots {each(1, 50)}..100")
+  ending = with Lidar = Instrument(sky, each(1..3), each(0, 100)) {
+    acquire_with(400, chosen, edit tally, (frame, _) => frames.push(frame))
+  }
+
+  expect ending == :complete and frames.last()?.filter == chosen
+  expect 1 <= frames.count(frame => frame.analog.has(analog_full_scale)) <= 2
+  expect tally.through(:dark).shots >= 16
+  expect Filter.all[..Int(chosen)].all(lighter => tally.through(lighter).shots == 0)
+}
+
+test "fog stops the laser whichever filter was chosen" {
+  (tally, ending) = run("cloud 0..200 depth 30", 1000, chosen: each(Filter.all))
+  expect ending == :stopped_for_safety and tally.through(:dark).shots == 1 and tally.fired <= 5
+}
+
 test "each shot that's read is passed on, after its buffer is given back" {
   var tally = Tally(), passed_on = List<u32>()
   with Lidar = Instrument(parse(""), 1, each(0, 100)) {
-    _ = acquire_with(150, edit tally, (frame, ending) => {
+    _ = acquire_with(150, none, edit tally, (frame, ending) => {
       passed_on.push(frame.shot)
       expect ending == :complete and Lidar.release.calls.size == passed_on.size
     })
@@ -74,7 +105,7 @@ test "each shot that's read is passed on, after its buffer is given back" {
 test "the run is said to be stopped from the shot that stopped it" {
   var tally = Tally(), endings = List<Ending>()
   _ = with Lidar = Instrument(parse("cloud 0..200 depth 30 shots 5..150"), 1, 100) {
-    acquire_with(150, edit tally, (frame, ending) => {
+    acquire_with(150, none, edit tally, (frame, ending) => {
       expect (ending == :stopped_for_safety) == (frame.shot >= 5)
       endings.push(ending)
     })
@@ -137,7 +168,7 @@ test "whenever the laser fires, the sums hold just the shots that filled a buffe
   bursts: Bursts,
 ) {
   var tally = Tally(), lidar = RacingLidar { bursts }
-  ending = with Lidar = edit lidar { acquire(u32(bursts.sum()), edit tally) }
+  ending = with Lidar = edit lidar { acquire(u32(bursts.sum()), none, edit tally) }
   expect ending == :complete and tally.fired == bursts.sum()
   expect tally.accepted() == lidar.filled.size and tally.lost == tally.fired - lidar.filled.size
   for shot in 0..=tally.fired {

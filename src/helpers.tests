@@ -7,7 +7,7 @@ import ./tally { Tally }
 
 pub fn observe(sky: Str, shots: u32, seed: Int = 1, stalls: Percent = 1) -> Tally {
   var tally = Tally()
-  _ = with Lidar = Instrument(parse(sky), seed, stalls) { driver.acquire(shots, edit tally) }
+  _ = with Lidar = Instrument(parse(sky), seed, stalls) { driver.acquire(shots, none, edit tally) }
   tally
 }
 

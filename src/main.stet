@@ -63,7 +63,7 @@ fn report_on(tally: Tally, ending: Ending) -> Report {
 
 fn print_run(shots: u32, is_profile: Bool) -> Ending {
   var tally = Tally()
-  ending = driver.acquire(shots, edit tally)
+  ending = driver.acquire(shots, none, edit tally)
   io.write_stdout(
     if is_profile { report.profile_csv(profile_of(tally)) } else { report_on(tally, ending).text }
   )
@@ -74,13 +74,13 @@ fn print_run(shots: u32, is_profile: Bool) -> Ending {
 fn print_period_reports(shots: u32, length: periods.Length) -> Ending {
   // The last report is of the whole run's own sums.
   claim if succeeds {
-    last periods.acquire(_, _, acquired, _) returned _
+    last periods.acquire(_, _, _, acquired, _) returned _
       and last report_on(reported, _) returned _
       and identical(reported, acquired)
   }
 
   var tally = Tally(), history = History()
-  ending = periods.acquire(shots, length, edit tally, period => {
+  ending = periods.acquire(shots, none, length, edit tally, period => {
     own = report_on(period.tally, period.ending)
     history.add(period.first_shot(), period.last_shot(), own.findings)
     io.write_stdout("{report.period_heading(period)}\n{own.text}\n")
@@ -94,7 +94,7 @@ fn print_period_reports(shots: u32, length: periods.Length) -> Ending {
 
 fn print_period_profiles(shots: u32, length: periods.Length) -> Ending {
   var tally = Tally()
-  periods.acquire(shots, length, edit tally, period => {
+  periods.acquire(shots, none, length, edit tally, period => {
     io.write_stdout(report.period_csv(period, profile_of(period.tally)))
   })
 }
@@ -120,7 +120,7 @@ spec fn only_doubts_air(before: [layers.Finding], after: [layers.Finding]) -> Bo
 fn main() -> u8 {
   // The sums that are fitted are the whole run's, or those of the period that has just ended.
   claim before fit.best_fit(fitted) {
-    (last driver.acquire_with(_, acquired, _) returned _ and identical(fitted, acquired))
+    (last driver.acquire_with(_, _, acquired, _) returned _ and identical(fitted, acquired))
       or (last Tally.close(closed, _) returned _ and identical(fitted, closed))
   }
 

@@ -110,6 +110,7 @@ fn Period.close<E>(edit self, last_shot: u32, on_period: fn(Period) fails E) {
 // fails, the laser is stopped.
 pub fn acquire<E>(
   shots: u32,
+  chosen: Filter?,
   length: Length,
   edit tally: Tally,
   on_period: fn(Period) fails E,
@@ -128,7 +129,7 @@ pub fn acquire<E>(
 
   plan = Plan { shots, length }
   var period = Period(1, 0, plan)
-  ending = driver.acquire_with(shots, edit tally, (frame, ending_so_far) => {
+  ending = driver.acquire_with(shots, chosen, edit tally, (frame, ending_so_far) => {
     period.move_to(frame.shot, plan, on_period)
     period.record(frame, ending_so_far)
   }) catch e {

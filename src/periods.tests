@@ -29,7 +29,7 @@ fn blinding_shot(shot: u32) -> Frame {
 fn split(shots: u32, length: Length, frames: [Frame] = [], fired: u32? = none) -> List<Period> {
   var tally = Tally(), periods = List<Period>()
   _ = with Lidar = ScriptedLidar { waiting: frames, fired: fired else shots } {
-    acquire(shots, length, edit tally, period => periods.push(period))
+    acquire(shots, none, length, edit tally, period => periods.push(period))
   }
 
   periods
@@ -70,7 +70,7 @@ test "a period is handed over before the run goes on, and a failure stops the la
   var tally = Tally()
   frames = [1, 1001, 1002, 2001].map(shot => plain_shot(u32(shot)))
   with Lidar = ScriptedLidar { waiting: frames, fired: 3000 } {
-    expect acquire(3000, 1000, edit tally, _ => fail NoRoom {}) fails NoRoom {}
+    expect acquire(3000, none, 1000, edit tally, _ => fail NoRoom {}) fails NoRoom {}
     expect Lidar.fetch.calls.size == 2 and Lidar.stop called
   }
 }

@@ -10,10 +10,17 @@ const comfortable_codes = Int(analog_full_scale - analog_baseline) * 3 / 4
 
 pub type Action = carry_on | select(Filter) | stop
 
-// Nothing is known of the sky at first, so a run begins behind the darkest filter.
-pub type Protection { pub readonly wanted: Filter = :dark, calm_shots: Int = 0 }
+pub type Protection {
+  pub readonly lightest: Filter,  // Filters come out as far as this one.
+  pub readonly wanted: Filter,
+  calm_shots: Int = 0,
+}
 
-pub fn Protection.new() -> Protection { Protection {} }
+// Nothing is known of the sky at first, so a run begins behind the darkest filter, unless the
+// operator has chosen one.
+pub fn Protection.new(chosen: Filter? = none) -> Protection {
+  Protection { lightest: chosen else :open, wanted: chosen else :dark }
+}
 
 // The counter saturates first, so a clipped analog channel means that both are overwhelmed.
 pub spec fn is_overwhelming(frame: Frame) -> Bool {
@@ -37,17 +44,18 @@ pub fn Protection.decide(edit self, frame: Frame) -> Action {
 
   peak = peak_code(frame)
   if peak >= analog_full_scale {
-    self = Protection {}
+    self = Protection { lightest: @lightest, wanted: :dark }
     return if frame.filter == :dark { :stop } else { :select(:dark) }
   }
 
   // Shots from before the wheel arrived say nothing about the wanted filter.
   if frame.filter != @wanted { return :carry_on }
+  if @wanted == @lightest { return :carry_on }
   lighter = next_lighter(@wanted) else return :carry_on
   peak_if_lighter = (Int(peak) - analog_baseline) * @wanted.attenuation / lighter.attenuation
   @calm_shots = if peak_if_lighter <= comfortable_codes { @calm_shots + 1 } else { 0 }
   if @calm_shots < patience { return :carry_on }
-  self = Protection { wanted: lighter }
+  self = Protection { lightest: @lightest, wanted: lighter }
   :select(lighter)
 }
 

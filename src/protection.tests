@@ -45,3 +45,13 @@ test "one bright shot starts the wait again" {
   expect protection.decide(frame_with_peak(:dark, 2000)) == :carry_on
   expect protection.next_action(:dark, 110) == (16, :select(:medium))
 }
+
+test "filters only come out as far as the chosen one, even after a shot has clipped" {
+  var protection = Protection(:light)
+  expect protection.next_action(:light, 100) is none
+  expect protection.next_action(:light, 4094) is none
+  expect protection.next_action(:light, 4095) == (1, :select(:dark))
+  expect protection.next_action(:dark, 100) == (16, :select(:medium))
+  expect protection.next_action(:medium, 100) == (16, :select(:light))
+  expect protection.next_action(:light, 100) is none
+}
