@@ -1,10 +1,10 @@
-// ash-lidar [SKY] [--shots N] [--seed N] [--stalls PERCENT] [--every N] [--profile]
+// ash-lidar [SKY] [--shots N] [--seed N] [--stalls PERCENT] [--every N] [--filter N] [--profile]
 import cli
 import io
 import ./arrivals
 import ./driver { Ending }
 import ./fit
-import ./hardware { Lidar }
+import ./hardware { Filter, Lidar }
 import ./history { History }
 import ./layers
 import ./opacity
@@ -20,6 +20,23 @@ import ./tally { Tally }
 // The laser numbers its shots in 32 bits.
 type Shots = u32 where it >= 1
 
+const filter_rule: Literal = "must be 1, 6, 36 or 216"
+
+// The operator names a filter by its attenuation.
+data FilterChoice { filter: Filter }
+
+FilterChoice is Shown {
+  fn text(self) -> Text { "{@filter.attenuation}" }
+}
+
+FilterChoice is FromText {
+  misfit = filter_rule
+
+  fn read(text: Str) -> FilterChoice? {
+    FilterChoice { filter: try Filter.all.first_where(filter => text == "{filter.attenuation}") }
+  }
+}
+
 // Fires a simulated lidar into the sky that SKY or standard input describes, and reports its
 // layers.
 data Options {
@@ -28,11 +45,24 @@ data Options {
   seed: Int = 1,                   // chooses the noise
   stalls: Percent = 1,             // how often the computer is slow to empty a buffer
   period_length: periods.Length?,  // also report on each period of N shots
+  choice: FilterChoice?,           // take the run through no filter (1), or 1/N (6, 36 or 216)
   profile: Bool,                   // print the joined profile as CSV, in place of the report
 }
 
 Options is cli.Cli {
-  sky_file as "SKY", stalls as "--stalls PERCENT", period_length as "--every N"
+  sky_file as "SKY",
+  stalls as "--stalls PERCENT",
+  period_length as "--every N",
+  choice as "--filter N"
+}
+
+// The usual message for a missing value wouldn't say what `--filter` takes.
+fn with_filter_values(take error: cli.Error) -> cli.Error {
+  if error.reason is :missing_value | :value_starts_with_dash and "{error.name}" == "--filter" {
+    return cli.invalid("ash-lidar", "--filter {filter_rule}")
+  }
+
+  error
 }
 
 fn read_sky(file: cli.FileOrDash?) -> sky.Sky {
@@ -61,9 +91,9 @@ fn report_on(tally: Tally, ending: Ending) -> Report {
   Report { text, findings }
 }
 
-fn print_run(shots: u32, is_profile: Bool) -> Ending {
+fn print_run(shots: u32, chosen: Filter?, is_profile: Bool) -> Ending {
   var tally = Tally()
-  ending = driver.acquire(shots, none, edit tally)
+  ending = driver.acquire(shots, chosen, edit tally)
   io.write_stdout(
     if is_profile { report.profile_csv(profile_of(tally)) } else { report_on(tally, ending).text }
   )
@@ -71,7 +101,7 @@ fn print_run(shots: u32, is_profile: Bool) -> Ending {
   ending
 }
 
-fn print_period_reports(shots: u32, length: periods.Length) -> Ending {
+fn print_period_reports(shots: u32, chosen: Filter?, length: periods.Length) -> Ending {
   // The last report is of the whole run's own sums.
   claim if succeeds {
     last periods.acquire(_, _, _, acquired, _) returned _
@@ -80,7 +110,7 @@ fn print_period_reports(shots: u32, length: periods.Length) -> Ending {
   }
 
   var tally = Tally(), history = History()
-  ending = periods.acquire(shots, none, length, edit tally, period => {
+  ending = periods.acquire(shots, chosen, length, edit tally, period => {
     own = report_on(period.tally, period.ending)
     history.add(period.first_shot(), period.last_shot(), own.findings)
     io.write_stdout("{report.period_heading(period)}\n{own.text}\n")
@@ -92,18 +122,19 @@ fn print_period_reports(shots: u32, length: periods.Length) -> Ending {
   ending
 }
 
-fn print_period_profiles(shots: u32, length: periods.Length) -> Ending {
+fn print_period_profiles(shots: u32, chosen: Filter?, length: periods.Length) -> Ending {
   var tally = Tally()
-  periods.acquire(shots, none, length, edit tally, period => {
+  periods.acquire(shots, chosen, length, edit tally, period => {
     io.write_stdout(report.period_csv(period, profile_of(period.tally)))
   })
 }
 
 fn observe(options: Options) -> Ending {
+  chosen = options.choice?.filter
   match options.period_length {
-    none => print_run(options.shots, options.profile)
-    some(length) if options.profile => print_period_profiles(options.shots, length)
-    some(length) => print_period_reports(options.shots, length)
+    none => print_run(options.shots, chosen, options.profile)
+    some(length) if options.profile => print_period_profiles(options.shots, chosen, length)
+    some(length) => print_period_reports(options.shots, chosen, length)
   }
 }
 
@@ -166,7 +197,7 @@ fn main() -> u8 {
     last report.layer_table(reported) returned _ and identical(added, reported)
   }
 
-  options = cli.read<Options>("ash-lidar") catch e { return cli.report(e) }
+  options = cli.read<Options>("ash-lidar") catch e { return cli.report(with_filter_values(e)) }
   overhead = read_sky(options.sky_file) catch e {
     return match e {
       sky.BadLine(bad) => io.report(2, "ash-lidar: line {bad.number}: {bad.problem.message}")

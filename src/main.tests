@@ -197,3 +197,30 @@ test "a period whose shots were all lost has no clear air" {
   tally.close(1000)
   expect report_on(tally, :complete).findings.all(finding => finding is :unseen)
 }
+
+test "a filter is 1, 6, 36 or 216" with scenarios {
+  with_tool(() => {
+    for value in ["0", "12", "-6", "217", "06", "6.0", "1/6", "dark", "", "--profile"] {
+      expect run_command("clear --filter {value}") == CommandResult {
+        exit_code: 2,
+        stderr: "ash-lidar: --filter must be 1, 6, 36 or 216 (see --help)\n",
+      }
+    }
+
+    for (value, label) in [(1, "no"), (6, "the 1/6"), (36, "the 1/36"), (216, "the 1/216")] {
+      expect run_command("clear --shots 1 --filter {value}").stdout
+        .contains("\n  1 with {label} filter\nFit: ")
+    }
+
+    expect run_command("--help").stdout.contains("--filter N")
+  })
+}
+
+test "every period's profile is taken through the chosen filter" with scenarios {
+  with_tool(() => {
+    // The lowest height saturates the counter through any lighter filter.
+    lines = run_command("clear --shots 2000 --every 1000 --profile --filter 216").stdout.lines()
+    expect lines[1].starts_with("1,1000,0,counter,")
+      and lines[701].starts_with("1001,2000,0,counter,")
+  })
+}

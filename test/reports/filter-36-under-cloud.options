@@ -1,0 +1,1 @@
+--shots 4000 --filter 36 --stalls 0

@@ -1,0 +1,1 @@
+--shots 500 --filter 36 --profile

@@ -1,0 +1,1 @@
+--shots 50 --filter 1
