@@ -43,6 +43,7 @@
 - In judging whether layers could be opaque, each is supposed to be cloud, which takes 18 units of light for each that it sends back. Where a faint layer and a cloud touch, both are supposed to be ash.
 - A layer directly under any unseen band, including one in shadow, is marked "top not seen".
 - In a run too short to fit the channels, the lowest heights often can't be measured. Above such a height, a band between layers is in shadow if it's 270 m deep or more.
+- With `--filter`, a run with no fit has nothing clear above a height that some shot didn't measure, unless 300 m of air higher up returns over 25% of an empty sky's echo. That's for rule 4, and it can hide clean air beside a layer from a depth of about 0.5.
 - Above the highest layer, only the joined profile is tested for a shadow, and not each filter's own. A band there that's unseen for any other reason is plain unseen.
 - A layer between 18 and 21 km has no row in the report, but counts as a layer above a band that may be in shadow.
 - A layer's strength is a low estimate of its peak, and is left out if that's under 1.05.

@@ -77,13 +77,15 @@ fn profile_of(tally: Tally) -> List<profile.Height> {
 // A summary and a table, with the findings that the table was made from.
 data Report { text: Text, findings: List<layers.Finding> }
 
-fn report_on(tally: Tally, ending: Ending) -> Report {
+fn report_on(tally: Tally, ending: Ending, chosen: Filter?) -> Report {
   best_fit = fit.best_fit(tally)
   heights = profile.join(tally, best_fit?.gain)
   found = passing.add_layers(layers.classify(heights), heights, tally, best_fit)
   gain_error = best_fit?.gain_error() else 0.0
   shaded = shadows.mark(found, heights, gain_error)
-  lit = opacity.hide_unlit(opacity.hide_doubtful(shaded, heights, gain_error), heights)
+  var trusted = opacity.hide_doubtful(shaded, heights, gain_error)
+  if chosen is not none and best_fit is none { trusted = opacity.hide_unproven(trusted, heights) }
+  lit = opacity.hide_unlit(trusted, heights)
   current = arrivals.hide_blocked(lit, heights, tally, best_fit)
   findings = shadows.mark_above_layers(current, heights)
   proof opacity.whole_bands_keep_light(current, findings, heights)
@@ -95,7 +97,11 @@ fn print_run(shots: u32, chosen: Filter?, is_profile: Bool) -> Ending {
   var tally = Tally()
   ending = driver.acquire(shots, chosen, edit tally)
   io.write_stdout(
-    if is_profile { report.profile_csv(profile_of(tally)) } else { report_on(tally, ending).text }
+    if is_profile {
+      report.profile_csv(profile_of(tally))
+    } else {
+      report_on(tally, ending, chosen).text
+    }
   )
 
   ending
@@ -105,18 +111,18 @@ fn print_period_reports(shots: u32, chosen: Filter?, length: periods.Length) -> 
   // The last report is of the whole run's own sums.
   claim if succeeds {
     last periods.acquire(_, _, _, acquired, _) returned _
-      and last report_on(reported, _) returned _
+      and last report_on(reported, _, _) returned _
       and identical(reported, acquired)
   }
 
   var tally = Tally(), history = History()
   ending = periods.acquire(shots, chosen, length, edit tally, period => {
-    own = report_on(period.tally, period.ending)
+    own = report_on(period.tally, period.ending, chosen)
     history.add(period.first_shot(), period.last_shot(), own.findings)
     io.write_stdout("{report.period_heading(period)}\n{own.text}\n")
   })
 
-  whole = report_on(tally, ending)
+  whole = report_on(tally, ending, chosen)
   over_time = report.history_table(history.layers())
   io.write_stdout("Whole run\n{whole.text}\nLayers over time\n{over_time}")
   ending

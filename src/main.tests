@@ -195,7 +195,7 @@ test "a stopped run's profiles end at the last shot fired" with scenarios {
 test "a period whose shots were all lost has no clear air" {
   var tally = Tally()
   tally.close(1000)
-  expect report_on(tally, :complete).findings.all(finding => finding is :unseen)
+  expect report_on(tally, :complete, none).findings.all(finding => finding is :unseen)
 }
 
 test "a filter is 1, 6, 36 or 216" with scenarios {
@@ -222,5 +222,33 @@ test "every period's profile is taken through the chosen filter" with scenarios 
     lines = run_command("clear --shots 2000 --every 1000 --profile --filter 216").stdout.lines()
     expect lines[1].starts_with("1,1000,0,counter,")
       and lines[701].starts_with("1001,2000,0,counter,")
+  })
+}
+
+test "a quick look through a light filter leaves nothing clear above an opaque cloud"
+    with scenarios {
+  with_tool(() => {
+    (options, sky, unseen_from) = each(
+      (
+        "--filter 1 --shots 2 --seed 488 --stalls 30",
+        "cloud 50..382 depth 3.08\ncloud 382..2834 depth 0.854",
+        "0",
+      ),
+      ("--filter 1 --shots 5 --seed 1569 --stalls 0", "cloud 2032..2442 depth 3.06", "2,370"),
+      ("--filter 6 --shots 7 --seed 1394 --stalls 30", "cloud 629..1098 depth 3.04", "1,050"),
+    )
+
+    text = run_command(options, input: sky).stdout
+    expect text.contains("Fit: none") and text.contains(" {unseen_from}  and up ")
+  })
+}
+
+test "but air that's well lit is clear above the heights that it can't measure" with scenarios {
+  with_tool(() => {
+    text = run_command(
+      "--shots 5 --filter {each(1, 6)}",
+      input: each("", "ash 300..900 depth 0.3"),
+    ).stdout
+    expect text.contains("Fit: none") and text.contains("clear")
   })
 }

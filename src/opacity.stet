@@ -207,3 +207,37 @@ fn first_doubtful(findings: [Finding], heights: [Height], gain_error: F64) -> In
 fn touches_a_layer(band: Band, findings: [Finding]) -> Bool {
   [band.start - 1, band.end].any(at => findings.get(at) is some(beside) and beside.is_layer())
 }
+
+// With no fit, a light filter leaves much of a cloud unmeasured, and the few dim gates at its top
+// can pass for air. Returns the findings with nothing clear from the first height that not every
+// shot measured, and that has no well lit air above it.
+pub fn hide_unproven(findings: [Finding], heights: [Height]) -> List<Finding> {
+  require findings.size == heights.size
+  claim only_hides_air(findings, result)
+
+  hide_from(findings, first_unproven(findings, heights))
+}
+
+fn first_unproven(findings: [Finding], heights: [Height]) -> Int {
+  require findings.size == heights.size
+  claim 0 <= result <= findings.size
+
+  var lowest = findings.size
+  for at in reverse 0..findings.size {
+    end = at + window_gates
+    if end <= findings.size and is_well_lit_air(findings[at..end], heights[at..end]) { break }
+    if heights[at].reading is not :measured(_) { lowest = at }
+  }
+
+  lowest
+}
+
+fn is_well_lit_air(findings: [Finding], stretch: [Height]) -> Bool {
+  if findings.any(finding => finding.is_layer()) { return false }
+  if stretch.any(height => height.reading is not :measured(_)) { return false }
+
+  // Air that's too noisy to be called clear can still show that there's light.
+  echo = Mean.of_all(stretch.filter_map(height => level_at(height)))
+  (if findings.all(finding => finding is :clear) { echo.level() } else { echo.at_least() })
+    > least_light_in_doubt
+}

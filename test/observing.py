@@ -15,8 +15,8 @@ def run_program(sky, seed, shots, stalls, *options):
     return run.stdout
 
 
-def observe(sky, seed, shots, stalls):
-    return read_report(run_program(sky, seed, shots, stalls), shots)
+def observe(sky, seed, shots, stalls, *options):
+    return read_report(run_program(sky, seed, shots, stalls, *options), shots)
 
 
 def read_report(report, shots):
@@ -41,7 +41,7 @@ def air_backscatter(height):
     return 1.5e-6 * math.exp(-height / 8000)
 
 
-def try_rule(rule, seed):
+def try_rule(rule, seed, *options):
     rng = random.Random(seed)
     seen = []
 
@@ -49,11 +49,11 @@ def try_rule(rule, seed):
         if "daylight" not in sky:
             sky += f"daylight {rng.choice([0, 0.1, 1])}\n"
         seen.append(sky)
-        seen.append(observe(sky, seed, shots, rng.choice([0, 1, 30]) if stalls is None else stalls))
+        seen.append(observe(sky, seed, shots, rng.choice([0, 1, 30]) if stalls is None else stalls, *options))
         return seen[-1]
 
     try:
         rule(rng, look)
     except (AssertionError, IndexError, ValueError):
-        print(f"{rule.__name__} failed with seed {seed}: {seen}")
+        print(f"{rule.__name__} failed with seed {seed} and options {options}: {seen}")
         raise
