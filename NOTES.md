@@ -2,6 +2,7 @@
 
 ## Open questions
 - Should `--filter` hold even when cloud overwhelms the detector? The ticket says that the run is taken through that filter, but rule 5 must always hold. So the darkest filter still goes in, and such a run has rejected shots and more than one filter in its summary. The other way to keep rule 5 would be to stop the laser.
+- May a run without `--filter` change its answer, to mend an old breach of rule 4? If a steady low cloud keeps the darkest filter in, the last 1,000 shots can be too dim to show that a gap in a higher cloud has closed. `cloud 300..330 depth 0.21` with `cloud 7333..7397 depth 3 shots 20831..100000`, `--shots 100000` and `--seed 34` is clear to 10,980 m. Runs with `--filter` allow for this, by `may_be_dim` in src/arrivals.stet. The others don't, since the ticket for `--filter` says that their answers must stay as they are.
 
 ## Rules that must always hold
 1. Each accepted shot is added exactly once, and every other shot is counted as lost or rejected.
@@ -39,6 +40,7 @@
 - The last 1,000 shots include any that were lost or rejected. A layer is new if they differ from the whole run by six standard errors and 2%, in its echo or in the light above it. New ash is judged as new cloud is.
 - A new cloud counts as thin if the last 1,000 shots show that it isn't opaque. So at night, earlier shots can leave the air clear above a low cloud of depth 1.5, though that air would be unseen in a steady sky.
 - Where a thin new cloud could hide an opaque one, rule 4 wins. By day, a low cloud deeper than about 1.1 and its filter leave the last shots too little light to show an opaque cloud high up, and the air is unseen from that height. `daylight 1` with `cloud 300..360 depth 1.3 shots 9001..10000` is clear to 12,630 m.
+- With `--filter`, any layer counts as new if the last 1,000 shots are too noisy to show that it hasn't become opaque. Air is also unseen from where they're too dim to show an opaque cloud.
 - Above a new layer that may be opaque, air is unseen from the layer's base. If the layer is too brief to have a row in the report, that cuts a clear band in two, and the lower part takes the first test for a shadow.
 - In judging whether layers could be opaque, each is supposed to be cloud, which takes 18 units of light for each that it sends back. Where a faint layer and a cloud touch, both are supposed to be ash.
 - A layer directly under any unseen band, including one in shadow, is marked "top not seen".

@@ -1,11 +1,12 @@
 // Keeps the air above a cloud that has arrived from being called clear for what earlier shots saw.
 //
 // The recent shots are too few to be held to the tests in opacity.stet, which would hide air that
-// a longer run of the same sky does show. So they only judge a layer that has changed.
+// a longer run of the same sky does show. So they only judge a layer that has changed, or
+// one whose change they could be too dim to show.
 import ./bands { Band, group }
 import ./beam { Beam, allowed_errors, ash_lidar_ratio, cloud_lidar_ratio, loss_per_level }
 import ./fit { Fit }
-import ./hardware { background_gates, echo_gates }
+import ./hardware { Filter, background_gates, echo_gates }
 import ./layers { Finding, classify, faint_layer_gates, level_at }
 import ./opacity { hide_from, hide_unlit, is_clear_only_in_light, least_light, only_hides_air }
 import ./passing { without_fringes }
@@ -39,6 +40,7 @@ pub fn hide_blocked(
   joined: [Height],
   tally: Tally,
   fit: Fit?,
+  chosen: Filter?,
 ) -> List<Finding> {
   require findings.size == echo_gates and joined.size == echo_gates
 
@@ -48,7 +50,7 @@ pub fn hide_blocked(
 
   // Only a layer in nearly full light can stop the laser, so no opaque cloud is under that one.
   ceiling = first_glare(tally)
-    else first_blocked(findings, joined, profile.recent(tally, fit?.gain), fit)
+    else first_blocked(findings, joined, profile.recent(tally, fit?.gain), fit, chosen)
     else echo_gates
 
   // The ceiling can cut a band, and then what's left has to have light by itself.
@@ -64,8 +66,20 @@ fn first_glare(tally: Tally) -> Int? {
 }
 
 // Returns the height from which a cloud that has arrived may have blocked the recent shots.
-fn first_blocked(findings: [Finding], joined: [Height], recent: [Height], fit: Fit?) -> Int? {
-  var ascent = Ascent { joined, recent, gain_error: fit?.gain_error() }
+fn first_blocked(
+  findings: [Finding],
+  joined: [Height],
+  recent: [Height],
+  fit: Fit?,
+  chosen: Filter?,
+) -> Int? {
+  var ascent = Ascent {
+    joined,
+    recent,
+    gain_error: fit?.gain_error(),
+    may_be_dim: chosen is not none,
+  }
+
   bands = layers_in_either(findings, classify(recent))
   for index, air in bands {
     if air.kind != :clear { continue }
@@ -94,6 +108,9 @@ type Ascent {
   joined: [Height],
   recent: [Height],
   gain_error: F64?,  // This is none if there's no fit.
+  // Whether to allow for a filter that was in all along. Only a run with a chosen one does, so that
+  // others keep their answers (see NOTES.md).
+  may_be_dim: Bool,
   // The recent shots' light.
   beam: Beam = Beam(),
   // That light over the whole run's. A layer that comes or goes scales every echo above it.
@@ -136,14 +153,27 @@ fn Ascent.may_be_new(self, layer: Band, air_above: Band) -> Bool {
     if @has_changed(start, start + window) { return true }
   }
 
-  // A clipped height leaves out the shots that would differ, but a steady sky never clips. With a
-  // fit, nothing else keeps a height from being measured.
+  // A clipped height leaves out the shots that would differ, and a steady sky only clips through
+  // a chosen filter. With a fit, nothing else keeps a height from being measured.
   is_measured = @joined[layer.start..layer.end].all(height => height.reading is :measured(_))
   if @gain_error is not none and not is_measured { return true }
+
+  if @may_be_dim and @may_have_closed(layer, air_above) { return true }
 
   // Behind one new layer and its filter, the shots can be too dim to show that another is new.
   @dimming < 1.0
     and @light_past(layer.start, @end_of_tail(air_above), cloud_lidar_ratio) <= least_light
+}
+
+// Whether the layer's recent echo could hold all the light that the whole run found above it. Any
+// ash in the layer takes light that it doesn't send back, so that's judged against the run's echo.
+fn Ascent.may_have_closed(self, layer: Band, air_above: Band) -> Bool {
+  above = @compare(air_above.start, air_above.end) else return false
+  top = @end_of_tail(air_above)
+  var overall = copy @beam
+  overall.pass_through(@joined[layer.start..top], cloud_lidar_ratio)
+  taken_by_ash = max(overall.light - above.overall, 0.0)
+  @light_past(layer.start, top, cloud_lidar_ratio) - taken_by_ash <= least_light
 }
 
 // Whether the layer would leave light even if it were ash, or light did come back from above it.
@@ -187,9 +217,10 @@ fn least_light_under(above: [Height]) -> F64 {
   light
 }
 
-// Returns where a new layer below leaves too little light to show an opaque cloud in this air.
+// Returns where a new layer below, or a filter that was in all along, leaves too little light to
+// show an opaque cloud in this air.
 fn Ascent.first_blind(self, air: Band) -> Int? {
-  if @dimming >= 1.0 { return none }
+  if @dimming >= 1.0 and not @may_be_dim { return none }
   light = @dimming * (try @compare(air.start, air.end)).overall
   air.start + try @recent[air.start..air.end].find_where(height => could_hide_cloud(height, light))
 }

@@ -3,11 +3,17 @@ import ./helpers { observe }
 import ./simulator/instrument { Percent }
 
 // Returns the height in meters from which the recent shots hide the air.
-fn ceiling_for(sky: Str, shots: u32 = 2000, seed: Int = 1, stalls: Percent = 1) -> Int? {
-  tally = observe(sky, shots, seed, stalls)
+fn ceiling_for(
+  sky: Str,
+  shots: u32 = 2000,
+  seed: Int = 1,
+  stalls: Percent = 1,
+  chosen: Filter? = none,
+) -> Int? {
+  tally = observe(sky, shots, seed, stalls, chosen)
   fit = best_fit(tally)
   joined = profile.join(tally, fit?.gain)
-  30 * try first_blocked(classify(joined), joined, profile.recent(tally, fit?.gain), fit)
+  30 * try first_blocked(classify(joined), joined, profile.recent(tally, fit?.gain), fit, chosen)
 }
 
 const recently = "shots 1001..2000"
@@ -74,4 +80,23 @@ test "nor is a last echo that's all in one gate" {
 test "nor is it missed because only its base is found" {
   sky = "cloud 212..241 depth 1.286 shots 9001..10000\ncloud 9158..12098 depth 3 shots 9001..10000"
   expect ceiling_for("daylight 1\n{sky}", 10_000, seed: 7344, stalls: 0) == 9150
+}
+
+test "nor is it taken to be steady because a chosen filter leaves too little light to show its gap" {
+  sky = "cloud 4978..5127 depth 3 shots 1903..10000"
+  expect ceiling_for(sky, 10_000, seed: 125, stalls: 30, chosen: :dark) == 4950
+}
+
+test "a steady layer that leaves light hides nothing through a chosen filter" {
+  sky = each("cloud 3000..3300 depth 1", "cloud 6000..6300 depth 0.5", "ash 5000..5600 depth 0.7")
+  expect ceiling_for(sky, 3000, chosen: each(Filter.open, :dark)) is none
+}
+
+test "air is hidden where a chosen filter leaves too little light to show a new cloud" {
+  // A thousand unfiltered shots stand for a run that's 216 times as long.
+  sky = "daylight 1\nash 1500..2700 depth 1.5"
+  (long, short) = (observe(sky, 1000, chosen: :open), observe(sky, 1000, chosen: :dark))
+  fit = best_fit(long)
+  (joined, recent) = (profile.join(long, fit?.gain), profile.join(short, fit?.gain))
+  expect first_blocked(classify(joined), joined, recent, fit, :dark) is some(at) and at > 6000 / 30
 }

@@ -5,9 +5,18 @@ import ./simulator/instrument { Instrument, Percent }
 import ./simulator/sky { parse }
 import ./tally { Tally }
 
-pub fn observe(sky: Str, shots: u32, seed: Int = 1, stalls: Percent = 1) -> Tally {
+pub fn observe(
+  sky: Str,
+  shots: u32,
+  seed: Int = 1,
+  stalls: Percent = 1,
+  chosen: Filter? = none,
+) -> Tally {
   var tally = Tally()
-  _ = with Lidar = Instrument(parse(sky), seed, stalls) { driver.acquire(shots, none, edit tally) }
+  _ = with Lidar = Instrument(parse(sky), seed, stalls) {
+    driver.acquire(shots, chosen, edit tally)
+  }
+
   tally
 }
 

@@ -25,9 +25,22 @@ def a_quick_look_has_nothing_clear_above_an_opaque_cloud(rng, look):
     expect_nothing_clear_above(look(sky, shots=int(50 ** rng.random())), top)
 
 
+def a_long_run_has_nothing_clear_above_an_opaque_cloud_that_had_a_gap(rng, look):
+    """Behind the darkest filter, the last 1,000 shots are too dim to show that the gap has closed."""
+    shots, base = 40_000, rng.randint(3500, 7000)
+    top = base + rng.randint(10, 200)
+    sky = f"daylight 0\ncloud {base}..{top} depth 3 shots {int(shots * rng.uniform(0.2, 0.4))}..{shots}\n"
+    sky += rng.choice([f"ash {base}..{top}", "cloud 300..330"]) + f" depth {rng.uniform(0.2, 0.4)}\n"
+    expect_nothing_clear_above(look(sky, shots), top)
+
+
 for chosen in FILTERS:
     for seed in range(50):
         try_rule(an_empty_sky_has_no_layers, seed, "--filter", chosen)
 
     for seed in range(400):
         try_rule(a_quick_look_has_nothing_clear_above_an_opaque_cloud, seed, "--filter", chosen)
+
+for chosen in ["1", "216"]:
+    for seed in range(6):
+        try_rule(a_long_run_has_nothing_clear_above_an_opaque_cloud_that_had_a_gap, seed, "--filter", chosen)
