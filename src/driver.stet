@@ -21,6 +21,10 @@ spec fn were_shots_in_order() -> Bool {
     }
 }
 
+spec fn has_a_shot_clipped() -> Bool {
+  any Lidar.fetch(_, fetched) returned _ { is_overwhelming(fetched) }
+}
+
 // `chosen` is the operator's filter. The run only leaves it for a darker one, to protect the
 // detector.
 pub fn acquire(shots: u32, chosen: Filter?, edit tally: Tally) -> Ending {
@@ -92,6 +96,14 @@ pub fn acquire_with<E>(
     last Lidar.fetch(_, fetched) returned _ and (filter == :dark or would_fit(fetched, filter))
   }
 
+  // The wheel goes no lighter than a chosen filter, and doesn't move at all until a shot has
+  // clipped.
+  claim before Lidar.select(filter) {
+    if chosen is some(asked) {
+      filter.attenuation >= asked.attenuation and has_a_shot_clipped()
+    }
+  }
+
   // A free buffer lets another shot reach the detector, so protection comes first.
   claim before Lidar.release(_) {
     if last Tally.record(_, recorded) returned _ and is_overwhelming(recorded) {
@@ -107,12 +119,18 @@ pub fn acquire_with<E>(
     invariant is_each_fetch_finished() and is_next_in_turn(next)
     invariant if were_shots_in_order() { tally.fired - tally.lost == Lidar.fetch.calls.size }
     invariant (ending == :stopped_for_safety) == (Lidar.stop called)
+    invariant if chosen is some(asked) {
+      protection.lightest == asked and (protection.wanted == asked or has_a_shot_clipped())
+    }
 
     while Lidar.is_full(next) {
       invariant is_each_fetch_finished() and is_next_in_turn(next)
       invariant tally.fired == 0 or any Lidar.fetch(_, got) returned _ { got.shot == tally.fired }
       invariant if were_shots_in_order() { tally.fired - tally.lost == Lidar.fetch.calls.size }
       invariant (ending == :stopped_for_safety) == (Lidar.stop called)
+      invariant if chosen is some(asked) {
+        protection.lightest == asked and (protection.wanted == asked or has_a_shot_clipped())
+      }
 
       Lidar.fetch(next, edit frame)
       match protection.decide(frame) {

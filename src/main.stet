@@ -136,6 +136,12 @@ fn print_period_profiles(shots: u32, chosen: Filter?, length: periods.Length) ->
 }
 
 fn observe(options: Options) -> Ending {
+  // Whatever else was asked for, the run begins behind the operator's filter and goes no lighter.
+  claim before Lidar.start(_, filter) { filter == (options.choice?.filter else :dark) }
+  claim before Lidar.select(filter) {
+    if options.choice is some(choice) { filter.attenuation >= choice.filter.attenuation }
+  }
+
   chosen = options.choice?.filter
   match options.period_length {
     none => print_run(options.shots, chosen, options.profile)

@@ -15,6 +15,7 @@ pub type Protection {
   pub readonly wanted: Filter,
   calm_shots: Int = 0,
 }
+  claim @wanted.attenuation >= @lightest.attenuation
 
 // Nothing is known of the sky at first, so a run begins behind the darkest filter, unless the
 // operator has chosen one.
@@ -41,6 +42,13 @@ pub fn Protection.decide(edit self, frame: Frame) -> Action {
 
   // A lighter filter is never chosen if this shot would have clipped through it.
   claim if result is :select(next) and next != :dark { would_fit(frame, next) }
+
+  // No filter is lighter than the operator's, and only a shot that clips takes the wheel from it.
+  claim @lightest == old @lightest
+  claim if result is :select(next) { next.attenuation >= @lightest.attenuation }
+  claim if old @wanted == @lightest and not is_overwhelming(frame) {
+    result == :carry_on and @wanted == @lightest
+  }
 
   peak = peak_code(frame)
   if peak >= analog_full_scale {
