@@ -142,6 +142,16 @@ test "a period has from 1,000 to 4,294,967,295 shots" with scenarios {
   })
 }
 
+test "a count of shots that's out of range is refused with its true range" with scenarios {
+  with_tool(() => {
+    (option, least) = each(("--every", 1000), ("--shots", 1))
+    expect run_command("clear {option} {each(-1, 4_294_967_296)}") == CommandResult {
+      exit_code: 2,
+      stderr: "ash-lidar: {option} must be {least} to 4294967295 (see --help)\n",
+    }
+  })
+}
+
 test "a run of one period has the same report as that period" with scenarios {
   with_tool(() => {
     sky = "ash 4200..4800 depth 0.02\ncloud 600..900 depth 9 shots 201..1200"
