@@ -152,6 +152,23 @@ test "a count of shots that's out of range is refused with its true range" with 
   })
 }
 
+// The sky is only read once the options have been taken, so a missing one saves making the run.
+fn refusal_of(option: Str, value: Int) -> Text? {
+  message = run_command("missing {option} {value}").stderr
+  if message.contains("no such file") { none } else { message }
+}
+
+test "a refusal names the lowest and highest values that are taken" with scenarios {
+  with_tool(() => {
+    option = each("--shots", "--every", "--stalls")
+    value = each(Int.min_value(), -1, 0, 101, 999, 4_294_967_296, Int.max_value())
+    message = refusal_of(option, value) else return
+    [low, high] = message.words().filter_map(word => word.to_int()) else panic("{message}")
+    expect refusal_of(option, low) is none and refusal_of(option, high) is none
+    expect refusal_of(option, low - 1) == message and refusal_of(option, high + 1) == message
+  })
+}
+
 test "a run of one period has the same report as that period" with scenarios {
   with_tool(() => {
     sky = "ash 4200..4800 depth 0.02\ncloud 600..900 depth 9 shots 201..1200"
