@@ -17,8 +17,9 @@ import ./simulator/instrument { Instrument, Percent }
 import ./simulator/sky
 import ./tally { Tally }
 
-// The laser numbers its shots in 32 bits.
-type Shots = u32 where it >= 1
+// The laser numbers its shots in 32 bits. An option that's a u32 would be refused with the range
+// of a u32, and not with its own.
+type Shots = Int where 1 <= it <= 4_294_967_295
 
 const filter_rule: Literal = "must be 1, 6, 36 or 216"
 
@@ -142,11 +143,11 @@ fn observe(options: Options) -> Ending {
     if options.choice is some(choice) { filter.attenuation >= choice.filter.attenuation }
   }
 
-  chosen = options.choice?.filter
+  (shots, chosen) = (u32(options.shots), options.choice?.filter)
   match options.period_length {
-    none => print_run(options.shots, chosen, options.profile)
-    some(length) if options.profile => print_period_profiles(options.shots, chosen, length)
-    some(length) => print_period_reports(options.shots, chosen, length)
+    none => print_run(shots, chosen, options.profile)
+    some(length) if options.profile => print_period_profiles(shots, chosen, length)
+    some(length) => print_period_reports(shots, chosen, length)
   }
 }
 

@@ -7,9 +7,9 @@ import ./tally { Tally }
 // Fewer shots than this, left over at the end of a run, join the period before.
 const fewest_shots = 1000
 
-pub type Length = u32 where it >= fewest_shots
+pub type Length = Int where fewest_shots <= it <= 4_294_967_295
 
-data Plan { shots: u32, length: Length }
+data Plan { shots: u32, length: u32 }
 
 pub type Period {
   pub readonly number: Int,
@@ -127,7 +127,7 @@ pub fn acquire<E>(
   // The laser is never left firing.
   claim Lidar.stop called or last Lidar.wait returned :finished
 
-  plan = Plan { shots, length }
+  plan = Plan { shots, length: u32(length) }
   var period = Period(1, 0, plan)
   ending = driver.acquire_with(shots, chosen, edit tally, (frame, ending_so_far) => {
     period.move_to(frame.shot, plan, on_period)
