@@ -10,7 +10,7 @@
 3. Saturated heights are left out of the fit.
 4. Air above an opaque cloud, which has an optical depth of 3 or more, is reported as unseen, and never as clear, unless the cloud had gaps. Gaps count for nothing if it was there for all of the last 1,000 shots.
 5. Once a shot has overwhelmed the detector, no more are asked for until the darkest filter is on its way or the laser is stopped. That holds with `--filter` too.
-6. Layers are reported at their true heights, and an empty sky has none.
+6. Layers are reported at their true heights, and an empty sky has none. Nor has clean air above a thin cloud, however long the run.
 7. A long run takes no more memory than a short one.
 8. Between faint layers of ash, 300 m or more of ash that's twice as bright as the air is never reported as clear.
 9. A layer that one filter's shots show isn't reported as clear because the others saw an empty sky, apart from under 300 m at its edges.
@@ -34,6 +34,7 @@
 - The fit uses heights with at least 3 photons a shot, and needs 10,000 photons through one filter. Without a fit, no height is taken from the analog channel.
 - Each filter's shots count in the profile for the light that they gathered, so it mostly shows the sky as the lightest filter saw it. If a filter saw another sky, by six standard errors and 5% over any 300 m, the report also has that filter's own layers and shadows, and `--profile` doesn't.
 - A layer has to stand out by six standard errors and by 5%. It's called cloud from a backscatter of 0.1 per km and steradian.
+- The 30 m above a bright layer reads low by up to 1% of its counts, skylight included, since the counter can still be blind. That's allowed for in finding layers, and isn't corrected in the profile.
 - If a layer's top doesn't show, it's reported as far up as it stands out most. If that leaves 300 m or more, those heights are unseen.
 - So that rule 4 holds, clean air also reads as unseen above cloud from a depth of about 1.15 in all, and above faint layers from about 1.8. That falls to 0.7 where the layers' own echoes can't settle it, as when a cloud is too bright to measure or touches a faint layer.
 - A layer that shows through an opaque cloud is reported.

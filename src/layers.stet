@@ -106,7 +106,7 @@ fn Climb.through_measured(edit self, stretch: [Height]) {
       }
     }
 
-    @clear_level = min(@clear_level, segment.mean.at_most())
+    @clear_level = min(@clear_level, highest_air_level(segment.mean))
   }
 }
 
@@ -138,7 +138,14 @@ fn level_of(gate: Gate, echo: Echo) -> Mean {
 
   // The same estimate of the skylight was taken off every gate, so its error doesn't average away.
   skylight_error = (noise / F64(background_gates)).sqrt()
-  Mean.of_point(echo.photons / clear, 1.0 / (clear * echo.exposure), noise, skylight_error)
+  shot_noise = 1.0 / (clear * echo.exposure)
+  Mean.of_point(echo.photons / clear, shot_noise, noise, skylight_error, echo.shortfall / clear)
+}
+
+// Returns the highest level that clear air could have above this segment. Air is allowed to
+// outshine that by the tolerance, which covers a small shortfall.
+fn highest_air_level(mean: Mean) -> F64 {
+  max(mean.at_most(), (mean.at_most() + mean.shortfall()) / (1.0 + tolerance))
 }
 
 // Clear air can't be brighter than the air below it, and can't dim the air above it.

@@ -18,6 +18,8 @@ pub type Echo {
   pub readonly exposure: F64,
   // The variance of `photons`, apart from the echo's own shot noise.
   pub readonly noise: F64,
+  // The most that `photons` is low by, because the gate below left the counter blind.
+  pub readonly shortfall: F64,
   // A passing cloud can be faint in the mean. This is the most that the height is known to have
   // sent.
   pub readonly brightest: F64,
@@ -201,9 +203,17 @@ proof fn same_totals(echoes: [Echo], filters: [Filter], tally: Tally, gate: Gate
 // The light that reached the detector, behind a filter. It has a type of its own so that it can't
 // be averaged with another filter's by mistake.
 type Detected = exactly(DetectedEcho) | at_least(F64)
-data DetectedEcho { photons: F64, shots: F64, noise: F64, brightest: F64, uses_analog: Bool }
 
-fn measure(sums: Sums, background: Background, gate: Gate, gain: F64?) -> Detected {
+data DetectedEcho {
+  photons: F64,
+  shots: F64,
+  noise: F64,
+  shortfall: F64,
+  brightest: F64,
+  uses_analog: Bool,
+}
+
+fn measure(sums: Sums, background: Background, gate: EchoGate, gain: F64?) -> Detected {
   // Neither channel is believed at a height where it saturated, and a sound one is always used.
   claim match result {
     :exactly(echo) => not sums.is_clipped(gate) and echo.uses_analog == sums.is_saturated(gate)
@@ -224,12 +234,13 @@ fn measure(sums: Sums, background: Background, gate: Gate, gain: F64?) -> Detect
     photons: (F64(sums.analog[gate]) - background.analog) / codes_per_photon / shots,
     shots,
     noise: electronic + background.photons / shots.powi(2),
+    shortfall: 0.0,
     brightest,
     uses_analog: true,
   })
 }
 
-fn by_counter(sums: Sums, background: Background, gate: Gate) -> DetectedEcho {
+fn by_counter(sums: Sums, background: Background, gate: EchoGate) -> DetectedEcho {
   shots = F64(sums.shots)
   counted = sums.photons(gate)
   echo = counted - background.photons
@@ -240,10 +251,26 @@ fn by_counter(sums: Sums, background: Background, gate: Gate) -> DetectedEcho {
     photons: echo / shots,
     shots,
     noise: (background.photons + missed) / shots.powi(2),
+    shortfall: blindness_carried_into(sums, gate) * counted / shots,
     // Behind a dark filter, a few stray counts would otherwise look like a bright echo.
     brightest: (echo - 5.0 * counted.sqrt()) / shots,
     uses_analog: false,
   }
+}
+
+// The dead-time correction supposes that the light is steady. But after a brighter gate, the
+// counter is likelier to begin this one blind, and then has half of a dead time left on average.
+// Returns the fraction of the gate that's lost to that.
+fn blindness_carried_into(sums: Sums, gate: EchoGate) -> F64 {
+  max(blind_fraction(sums, gate - 1) - blind_fraction(sums, gate), 0.0)
+    / F64(2 * dead_times_per_gate)
+}
+
+// Returns the most of this gate for which the counter can have been blind.
+fn blind_fraction(sums: Sums, gate: Gate) -> F64 {
+  if sums.is_saturated(gate) { return 1.0 }
+  photons = sums.photons(gate) / F64(sums.shots)
+  photons / (photons + F64(dead_times_per_gate))
 }
 
 fn correct(detected: Detected, filter: Filter) -> Measurement {
@@ -254,6 +281,7 @@ fn correct(detected: Detected, filter: Filter) -> Measurement {
       photons: echo.photons * attenuation,
       exposure: echo.shots / attenuation,
       noise: echo.noise * attenuation.powi(2),
+      shortfall: echo.shortfall * attenuation,
       brightest: echo.brightest * attenuation,
       uses_analog: echo.uses_analog,
     })
@@ -282,6 +310,7 @@ fn average(echoes: [Echo]) -> Echo? {
     exposure,
     // A count of nothing is still uncertain by about one photon.
     noise: (1.0 + echoes.sum(echo => echo.noise * echo.exposure.powi(2))) / exposure.powi(2),
+    shortfall: echoes.sum(echo => echo.shortfall * echo.exposure) / exposure,
     brightest,
     uses_analog: echoes.any(echo => echo.uses_analog),
   }

@@ -28,6 +28,17 @@ test "the same light reads the same through any mix of filters" (shots: [FewShot
   expect echo.photons.is_near(216.0, 1e-9)
 }
 
+test "a count may be low by half a dead time, but only after a brighter gate" {
+  (count_below, fraction) = each((40, 0.005), (25, 0.0), (0, 0.0))
+  var tally = Tally()
+  below = Sample { gate: test_gate - 1, analog: 500, count: u8(count_below) }
+  record_shots(edit tally, 1, :light, [below, Sample { gate: test_gate, analog: 198, count: 25 }])
+  :measured(echo) = tally.reading() else panic("not measured")
+
+  // By itself, this gate leaves the counter blind for half of the time.
+  expect echo.shortfall.is_near(fraction * 49.0 * 6.0, 0.02)
+}
+
 test "a clipped height is taken from the darker filter alone" {
   var tally = Tally()
   tally.add_shots(2, :open, 4095, 50)

@@ -18,16 +18,19 @@ pub type Mean {
   shot_noise: F64,
   other_noise: F64,
   shared_error: F64,
+  total_shortfall: F64,
 }
 
 // One point, whose variance is `shot_noise` times its true value, plus `other_noise`. The weight
 // doesn't depend on the value, because that would favor the points that happened to come out low.
 // `shared_error` is a further standard error that moves every point the same way.
+// `shortfall` is the most that the value is low by, apart from noise.
 pub fn Mean.of_point(
   value: F64,
   shot_noise: F64,
   other_noise: F64,
   shared_error: F64 = 0.0,
+  shortfall: F64 = 0.0,
 ) -> Mean {
   weight = 1.0 / (shot_noise + other_noise)
   Mean {
@@ -36,6 +39,7 @@ pub fn Mean.of_point(
     shot_noise: weight * weight * shot_noise,
     other_noise: weight * weight * other_noise,
     shared_error: weight * shared_error,
+    total_shortfall: weight * shortfall,
   }
 }
 
@@ -54,10 +58,12 @@ pub fn Mean.with_weight(self, weight: F64) -> Mean {
     shot_noise: scale * scale * @shot_noise,
     other_noise: scale * scale * @other_noise,
     shared_error: scale * @shared_error,
+    total_shortfall: scale * @total_shortfall,
   }
 }
 
 pub fn Mean.level(self) -> F64 { @total / @weight }
+pub fn Mean.shortfall(self) -> F64 { @total_shortfall / @weight }
 
 // Returns the variance that the mean would have if its true level were this.
 pub fn Mean.variance_at(self, level: F64) -> F64 {
@@ -74,6 +80,11 @@ pub fn Mean.errors_from(self, level: F64) -> F64 {
   (@level() - level).abs() / @variance_at(level).sqrt()
 }
 
+// Returns this mean with as much of its shortfall made up as brings it nearer to that level.
+fn Mean.raised_toward(self, level: F64) -> Mean {
+  Mean { ..self, total: @total + min(@total_shortfall, max(level * @weight - @total, 0.0)) }
+}
+
 fn Mean.plus(self, other: Mean) -> Mean {
   Mean {
     weight: @weight + other.weight,
@@ -81,6 +92,7 @@ fn Mean.plus(self, other: Mean) -> Mean {
     shot_noise: @shot_noise + other.shot_noise,
     other_noise: @other_noise + other.other_noise,
     shared_error: @shared_error + other.shared_error,
+    total_shortfall: @total_shortfall + other.total_shortfall,
   }
 }
 
@@ -90,6 +102,7 @@ const no_points = Mean {
   shot_noise: 0.0,
   other_noise: 0.0,
   shared_error: 0.0,
+  total_shortfall: 0.0,
 }
 
 // Returns the square of how many standard errors apart two means are. Neither is taken to be
@@ -212,7 +225,8 @@ fn merge_alike(edit segments: List<Segment>) {
 }
 
 // Returns the size of the step between two levels, where 1 is the smallest that counts.
-fn step(a: Mean, b: Mean) -> F64 {
+fn step(lower: Mean, upper: Mean) -> F64 {
+  (a, b) = (lower.raised_toward(upper.level()), upper)
   by_noise = contrast(a, b, a.plus(b).level()).sqrt() / significance
   difference = (a.level() - b.level()).abs()
   allowed = tolerance * max(a.level(), b.level())

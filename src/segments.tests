@@ -12,6 +12,15 @@ expect edges([1.0, 1.0, 5.0, 1.0, 0.0, 0.0], 0.01) == [2, 3, 4, 6]
 // A step of 2% could be the instrument's, however well it's measured.
 expect edges([1.0, 1.0, 1.02, 1.02], 1e-6) == [4]
 
+test "a point that may be low isn't a step up to the next, unless it's lower than that explains" {
+  (dip, expected) = each((0.8, [1, 4]), (0.7, [1, 2, 4]))
+  points = [(9.0, 0.0), (dip, 0.2), (1.0, 0.0), (1.0, 0.0)].map(((value, shortfall)) => {
+    Mean.of_point(value, 0.0, 1e-6, 0.0, shortfall)
+  })
+
+  expect find_segments(points).map(each => each.end) == expected
+}
+
 test "a deep layer is found though it's no brighter than one point's noise" {
   var rng = random.new(each(0..5))
   values = List.filled_by(400, at => rng.normal() + if 150 <= at < 270 { 2.0 } else { 1.0 })
