@@ -1,0 +1,1 @@
+--shots 100000 --seed 34

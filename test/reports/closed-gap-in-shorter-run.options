@@ -1,0 +1,1 @@
+--shots 30000 --seed 808
