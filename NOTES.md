@@ -1,15 +1,14 @@
 # Notes
 
 ## Open questions
-- Should `--filter` hold even when cloud overwhelms the detector? The ticket says that the run is taken through that filter, but rule 5 must always hold. So the darkest filter still goes in, and such a run has rejected shots and more than one filter in its summary. The other way to keep rule 5 would be to stop the laser.
-- May a run without `--filter` change its answer, to mend an old breach of rule 4? If a steady low cloud keeps the darkest filter in, the last 1,000 shots can be too dim to show that a gap in a higher cloud has closed. `cloud 300..330 depth 0.21` with `cloud 7333..7397 depth 3 shots 20831..100000`, `--shots 100000` and `--seed 34` is clear to 10,980 m. Runs with `--filter` allow for this, by `may_be_dim` in src/arrivals.stet. The others don't, since the ticket for `--filter` says that their answers must stay as they are.
+None.
 
 ## Rules that must always hold
 1. Each accepted shot is added exactly once, and every other shot is counted as lost or rejected.
 2. Shots taken through different filters are never summed together uncorrected.
 3. Saturated heights are left out of the fit.
-4. Air above an opaque cloud, which has an optical depth of 3 or more, is reported as unseen, and never as clear, unless the cloud had gaps. Gaps count for nothing if it was there for all of the last 1,000 shots.
-5. Once a shot has overwhelmed the detector, no more are asked for until the darkest filter is on its way or the laser is stopped. That holds with `--filter` too.
+4. Air above an opaque cloud, which has an optical depth of 3 or more, is reported as unseen, and never as clear, unless the cloud had gaps. Gaps count for nothing if the sky was overcast with such cloud for all of the last 1,000 shots, even at changing heights.
+5. Once a shot has overwhelmed the detector, no more are asked for until the darkest filter is on its way or the laser is stopped. That outranks `--filter`.
 6. Layers are reported at their true heights, and an empty sky has none. Nor has clean air above a thin cloud, however long the run.
 7. A long run takes no more memory than a short one.
 8. Between faint layers of ash, 300 m or more of ash that's twice as bright as the air is never reported as clear.
@@ -41,7 +40,8 @@
 - The last 1,000 shots include any that were lost or rejected. A layer is new if they differ from the whole run by six standard errors and 2%, in its echo or in the light above it. New ash is judged as new cloud is.
 - A new cloud counts as thin if the last 1,000 shots show that it isn't opaque. So at night, earlier shots can leave the air clear above a low cloud of depth 1.5, though that air would be unseen in a steady sky.
 - Where a thin new cloud could hide an opaque one, rule 4 wins. By day, a low cloud deeper than about 1.1 and its filter leave the last shots too little light to show an opaque cloud high up, and the air is unseen from that height. `daylight 1` with `cloud 300..360 depth 1.3 shots 9001..10000` is clear to 12,630 m.
-- With `--filter`, any layer counts as new if the last 1,000 shots are too noisy to show that it hasn't become opaque. Air is also unseen from where they're too dim to show an opaque cloud.
+- With any filter or none, air is unseen from where the last 1,000 shots can't show that they still had light, to three standard errors. That can lower the clear air of a long run behind a dark filter, even in a steady sky.
+- Among the heights that a cloud drifted through, air is clear if some of the last 1,000 shots saw it so.
 - Above a new layer that may be opaque, air is unseen from the layer's base. If the layer is too brief to have a row in the report, that cuts a clear band in two, and the lower part takes the first test for a shadow.
 - In judging whether layers could be opaque, each is supposed to be cloud, which takes 18 units of light for each that it sends back. Where a faint layer and a cloud touch, both are supposed to be ash.
 - A layer directly under any unseen band, including one in shadow, is marked "top not seen".

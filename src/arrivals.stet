@@ -1,29 +1,21 @@
 // Keeps the air above a cloud that has arrived from being called clear for what earlier shots saw.
 //
 // The recent shots are too few to be held to the tests in opacity.stet, which would hide air that
-// a longer run of the same sky does show. So they only judge a layer that has changed, or
-// one whose change they could be too dim to show.
+// a longer run of the same sky does show. So they only judge a layer that has changed, and
+// overcast.stet looks for changes that they could be too dim or too scattered to show.
 import ./bands { Band, group }
 import ./beam { Beam, allowed_errors, ash_lidar_ratio, cloud_lidar_ratio, loss_per_level }
 import ./fit { Fit }
-import ./hardware { Filter, background_gates, echo_gates }
+import ./hardware { background_gates, echo_gates }
 import ./layers { Finding, classify, faint_layer_gates, level_at }
 import ./opacity { hide_from, hide_unlit, is_clear_only_in_light, least_light, only_hides_air }
+import ./overcast {
+  errors_in_light, first_unreached, has_light_under, least_change, thin_layer_light,
+}
 import ./passing { without_fringes }
 import ./profile { Height }
 import ./segments { Mean, significance }
 import ./tally { Tally }
-
-// An opaque cloud lets 0.25% of the light up and back, and the air's own echo can add a third to
-// that. A layer that's shown to leave more than this is thin.
-const thin_layer_light = 0.004
-
-// The light from above a layer is looked for up to every height, so noise has many chances.
-const errors_in_light = 4.0
-
-// Air is only clear if the gaps in an opaque cloud let 2.5% of the light through, and then they
-// take as much from the cloud's mean echo.
-const least_change = 0.02
 
 // Nothing is clear at or above a height that overwhelmed the darkest filter, which stops the laser.
 pub spec fn is_clear_only_under_glare(findings: [Finding], tally: Tally) -> Bool {
@@ -40,7 +32,6 @@ pub fn hide_blocked(
   joined: [Height],
   tally: Tally,
   fit: Fit?,
-  chosen: Filter?,
 ) -> List<Finding> {
   require findings.size == echo_gates and joined.size == echo_gates
 
@@ -50,7 +41,7 @@ pub fn hide_blocked(
 
   // Only a layer in nearly full light can stop the laser, so no opaque cloud is under that one.
   ceiling = first_glare(tally)
-    else first_blocked(findings, joined, profile.recent(tally, fit?.gain), fit, chosen)
+    else first_blocked(findings, joined, profile.recent(tally, fit?.gain), fit)
     else echo_gates
 
   // The ceiling can cut a band, and then what's left has to have light by itself.
@@ -66,41 +57,34 @@ fn first_glare(tally: Tally) -> Int? {
 }
 
 // Returns the height from which a cloud that has arrived may have blocked the recent shots.
-fn first_blocked(
-  findings: [Finding],
-  joined: [Height],
-  recent: [Height],
-  fit: Fit?,
-  chosen: Filter?,
-) -> Int? {
-  var ascent = Ascent {
-    joined,
-    recent,
-    gain_error: fit?.gain_error(),
-    may_be_dim: chosen is not none,
-  }
-
+fn first_blocked(findings: [Finding], joined: [Height], recent: [Height], fit: Fit?) -> Int? {
   bands = layers_in_either(findings, classify(recent))
-  for index, air in bands {
-    if air.kind != :clear { continue }
-    if bands.get(index - 1) is some(layer)
-        and ascent.may_be_new(layer, air)
-        and not ascent.is_thin(layer, air) {
-      return without_fringes(layer, findings).0
-    }
+  var ascent = Ascent { joined, recent, gain_error: fit?.gain_error() }
+  ceilings = [
+    ascent.first_new_cloud(findings, bands),
+    first_unreached(findings, bands, joined, recent, ascent.gain_error else 0.0),
+  ]
 
-    ascent.measure(air)
-    if ascent.first_blind(air) is some(at) { return at }
-  }
-
-  none
+  ceilings.filter_map(ceiling => ceiling).min()
 }
 
 // Returns bands that are cloud where either search found a layer, and are clear elsewhere.
-fn layers_in_either(one: [Finding], other: [Finding]) -> List<Band> {
-  group(List.filled_by(one.size, at => {
-    if one[at].is_layer() or other[at].is_layer() { Finding.cloud } else { :clear }
-  }))
+fn layers_in_either(overall: [Finding], recent: [Finding]) -> List<Band> {
+  var either = List.filled_by(overall.size, at => {
+    if overall[at].is_layer() or recent[at].is_layer() { Finding.cloud } else { :clear }
+  })
+
+  // Noise can break a piece off the dim top of a cloud, which only the recent shots show.
+  bands = group(either)
+  for index in 2..bands.size {
+    (gap, piece) = (bands[index - 1], bands[index])
+    is_narrow = gap.kind == :clear and gap.end - gap.start < faint_layer_gates
+    if is_narrow and not overall[piece.start..piece.end].any(finding => finding.is_layer()) {
+      for at in gap.start..gap.end { either[at] = :cloud }
+    }
+  }
+
+  group(either)
 }
 
 // The two profiles, and what's been learned from the air in them on the way up.
@@ -108,13 +92,26 @@ type Ascent {
   joined: [Height],
   recent: [Height],
   gain_error: F64?,  // This is none if there's no fit.
-  // Whether to allow for a filter that was in all along. Only a run with a chosen one does, so that
-  // others keep their answers (see NOTES.md).
-  may_be_dim: Bool,
   // The recent shots' light.
   beam: Beam = Beam(),
   // That light over the whole run's. A layer that comes or goes scales every echo above it.
   dimming: F64 = 1.0,
+}
+
+fn Ascent.first_new_cloud(edit self, findings: [Finding], bands: [Band]) -> Int? {
+  for index, air in bands {
+    if air.kind != :clear { continue }
+    if bands.get(index - 1) is some(layer)
+        and @may_be_new(layer, air)
+        and not @is_thin(layer, air) {
+      return without_fringes(layer, findings).0
+    }
+
+    @measure(air)
+    if @first_blind(air) is some(at) { return at }
+  }
+
+  none
 }
 
 // The mean level of some heights in the recent shots, and in the whole run.
@@ -158,29 +155,16 @@ fn Ascent.may_be_new(self, layer: Band, air_above: Band) -> Bool {
   is_measured = @joined[layer.start..layer.end].all(height => height.reading is :measured(_))
   if @gain_error is not none and not is_measured { return true }
 
-  if @may_be_dim and @may_have_closed(layer, air_above) { return true }
-
   // Behind one new layer and its filter, the shots can be too dim to show that another is new.
   @dimming < 1.0
     and @light_past(layer.start, @end_of_tail(air_above), cloud_lidar_ratio) <= least_light
-}
-
-// Whether the layer's recent echo could hold all the light that the whole run found above it. Any
-// ash in the layer takes light that it doesn't send back, so that's judged against the run's echo.
-fn Ascent.may_have_closed(self, layer: Band, air_above: Band) -> Bool {
-  above = @compare(air_above.start, air_above.end) else return false
-  top = @end_of_tail(air_above)
-  var overall = copy @beam
-  overall.pass_through(@joined[layer.start..top], cloud_lidar_ratio)
-  taken_by_ash = max(overall.light - above.overall, 0.0)
-  @light_past(layer.start, top, cloud_lidar_ratio) - taken_by_ash <= least_light
 }
 
 // Whether the layer would leave light even if it were ash, or light did come back from above it.
 fn Ascent.is_thin(self, layer: Band, air_above: Band) -> Bool {
   top = @end_of_tail(air_above)
   @light_past(layer.start, top, ash_lidar_ratio) > thin_layer_light
-    or least_light_under(@recent[top..]) > thin_layer_light
+    or has_light_under(@recent[top..])
 }
 
 fn Ascent.light_past(self, start: Int, end: Int, lidar_ratio: F64) -> F64 {
@@ -189,38 +173,23 @@ fn Ascent.light_past(self, start: Int, end: Int, lidar_ratio: F64) -> F64 {
   past.least_light(@gain_error else 0.0)
 }
 
-// A cloud's last photons are too few to be found as a layer, but they outshine any clean air.
-// Returns how far up the band above it still does that, on average.
+// A cloud's last photons are too few to be found as a layer. But they outshine any clean air, or if
+// the cloud is deep, they fade. Returns how far up the band above it still does either, on average.
 fn Ascent.end_of_tail(self, air: Band) -> Int {
-  for end in reverse air.start + 1..=air.end {
-    echo = Mean.of_all(@recent[air.start..end].filter_map(height => level_at(height)))
-    if echo.level() > @beam.light and echo.errors_from(@beam.light) > allowed_errors { return end }
+  levels = @recent[air.start..air.end].map(height => level_at(height))
+  for gates in reverse 1..=levels.size {
+    echo = Mean.of_all(levels[..gates].filter_map(point => point))
+    rest = Mean.of_all(levels[gates..].filter_map(point => point))
+    is_bright = echo.level() > @beam.light and echo.errors_from(@beam.light) > allowed_errors
+    if is_bright or echo.errors_above(rest) > errors_in_light { return air.start + gates }
   }
 
   air.start
 }
 
-// Nothing sends back more of the light that it takes than cloud does. So unlike the level of the
-// air, the total echo of these heights can't be made up by a bright layer on an opaque cloud.
-fn least_light_under(above: [Height]) -> F64 {
-  points = above.filter_map(height => {
-    (try level_at(height)).with_weight(loss_per_level(height.gate, cloud_lidar_ratio))
-  })
-
-  var light = 0.0
-  for end in 1..=points.size {
-    echo = Mean.of_all(points[..end])
-    error = echo.variance_at(echo.level()).sqrt()
-    light = max(light, (echo.level() - errors_in_light * error) * echo.weight)
-  }
-
-  light
-}
-
-// Returns where a new layer below, or a filter that was in all along, leaves too little light to
-// show an opaque cloud in this air.
+// Returns where a new layer below leaves too little light to show an opaque cloud in this air.
 fn Ascent.first_blind(self, air: Band) -> Int? {
-  if @dimming >= 1.0 and not @may_be_dim { return none }
+  if @dimming >= 1.0 { return none }
   light = @dimming * (try @compare(air.start, air.end)).overall
   air.start + try @recent[air.start..air.end].find_where(height => could_hide_cloud(height, light))
 }

@@ -1,4 +1,5 @@
 import ./fit { best_fit }
+import ./hardware { Filter }
 import ./helpers { observe }
 import ./simulator/instrument { Percent }
 
@@ -13,7 +14,7 @@ fn ceiling_for(
   tally = observe(sky, shots, seed, stalls, chosen)
   fit = best_fit(tally)
   joined = profile.join(tally, fit?.gain)
-  30 * try first_blocked(classify(joined), joined, profile.recent(tally, fit?.gain), fit, chosen)
+  30 * try first_blocked(classify(joined), joined, profile.recent(tally, fit?.gain), fit)
 }
 
 const recently = "shots 1001..2000"
@@ -93,10 +94,32 @@ test "a steady layer that leaves light hides nothing through a chosen filter" {
 }
 
 test "air is hidden where a chosen filter leaves too little light to show a new cloud" {
-  // A thousand unfiltered shots stand for a run that's 216 times as long.
+  // A thousand unfiltered shots stand for a run that's 216 times as long, and sees to the top.
   sky = "daylight 1\nash 1500..2700 depth 1.5"
   (long, short) = (observe(sky, 1000, chosen: :open), observe(sky, 1000, chosen: :dark))
   fit = best_fit(long)
   (joined, recent) = (profile.join(long, fit?.gain), profile.join(short, fit?.gain))
-  expect first_blocked(classify(joined), joined, recent, fit, :dark) is some(at) and at > 6000 / 30
+  findings = classify(joined).map(finding => if finding.is_layer() { finding } else { :clear })
+  expect first_blocked(findings, joined, recent, fit) is some(at) and at > 6000 / 30
+}
+
+test "steady ash isn't taken for lost light because a new cloud has dimmed it" {
+  sky = "cloud 7890..8060 depth 0.8 {recently}\nash 8650..9020 depth 0.08"
+  expect ceiling_for(sky, chosen: :open) is none
+}
+
+test "the light that new ash has taken isn't there for a deep cloud above it" {
+  spell = "shots 19001..20000"
+  sky = "cloud 3903..9182 depth 3 {spell}\nash 2403..2903 depth 0.65674 {spell}"
+  expect ceiling_for(sky, 20_000, seed: 70, stalls: 30, chosen: :medium) == 3900
+}
+
+test "a sliver between the pieces of a cloud that clipped doesn't show how much light is left" {
+  var sky = "ash 200..240 depth 0.14231"
+  for step in 0..20 {
+    (base, first) = (max(2515 - 168 * step, 250), 3001 + 50 * step)
+    sky.add("\ncloud {base}..{base + 149} depth 3 shots {first}..{first + 49}")
+  }
+
+  expect ceiling_for(sky, 4000, seed: 1061, stalls: 0) is some(meters) and meters <= 2664
 }

@@ -87,7 +87,7 @@ fn report_on(tally: Tally, ending: Ending, chosen: Filter?) -> Report {
   var trusted = opacity.hide_doubtful(shaded, heights, gain_error)
   if chosen is not none and best_fit is none { trusted = opacity.hide_unproven(trusted, heights) }
   lit = opacity.hide_unlit(trusted, heights)
-  current = arrivals.hide_blocked(lit, heights, tally, best_fit, chosen)
+  current = arrivals.hide_blocked(lit, heights, tally, best_fit)
   findings = shadows.mark_above_layers(current, heights)
   proof opacity.whole_bands_keep_light(current, findings, heights)
   text = report.run_summary(tally, best_fit, ending) + "\n" + report.layer_table(findings)

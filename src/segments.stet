@@ -80,12 +80,18 @@ pub fn Mean.errors_from(self, level: F64) -> F64 {
   (@level() - level).abs() / @variance_at(level).sqrt()
 }
 
+// Returns how many standard errors this mean is above the other, if their true levels are the same.
+pub fn Mean.errors_above(self, other: Mean) -> F64 {
+  common_level = @plus(other).level()
+  (@level() - other.level()) / (@variance_at(common_level) + other.variance_at(common_level)).sqrt()
+}
+
 // Returns this mean with as much of its shortfall made up as brings it nearer to that level.
 fn Mean.raised_toward(self, level: F64) -> Mean {
   Mean { ..self, total: @total + min(@total_shortfall, max(level * @weight - @total, 0.0)) }
 }
 
-fn Mean.plus(self, other: Mean) -> Mean {
+pub fn Mean.plus(self, other: Mean) -> Mean {
   Mean {
     weight: @weight + other.weight,
     total: @total + other.total,

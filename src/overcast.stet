@@ -1,0 +1,152 @@
+// Finds where the recent shots may have had no light left, whatever the shape of the cloud.
+//
+// A cloud that's deep, drifting or dimly lit may have no one layer that's plainly new and opaque.
+// But to take the light that the whole run found above it, it has to send back that much more in
+// the recent shots. So their extra echo is added up from the ground.
+import ./bands { Band }
+import ./beam { allowed_errors, cloud_lidar_ratio, loss_per_level }
+import ./hardware { Gate }
+import ./layers { Finding, faint_layer_gates, level_at }
+import ./passing { without_fringes }
+import ./profile { Height }
+import ./segments { Mean }
+
+// An opaque cloud lets 0.25% of the light up and back, and the air's own echo can add a third to
+// that. A layer that's shown to leave more than this is thin.
+pub const thin_layer_light = 0.004
+
+// Light, or a fall in it, is looked for up to every height, so noise has many chances.
+pub const errors_in_light = 4.0
+
+// Air is only clear if the gaps in an opaque cloud let 2.5% of the light through, and then they
+// take as much from the cloud's mean echo.
+pub const least_change = 0.02
+
+// Returns the lowest clear height that the recent shots can't be shown to have lit. `bands` are
+// clear where neither profile has a layer.
+pub fn first_unreached(
+  findings: [Finding],
+  bands: [Band],
+  joined: [Height],
+  recent: [Height],
+  gain_error: F64,
+) -> Int? {
+  // This is none from a height that some shot didn't measure, up to the next 300 m of air.
+  var light: RecentLight? = RecentLight {}
+  for index, band in bands {
+    (some(overall), some(now)) = (levels_in(band, joined), levels_in(band, recent)) else {
+      light = none
+      continue
+    }
+
+    is_air = band.kind == :clear
+    (overall_air, air_now) = (Mean.of_all(overall), Mean.of_all(now))
+    shows_the_light = is_air and overall.size >= faint_layer_gates and overall_air.at_least() > 0.0
+    if shows_the_light and light is none { light = RecentLight.measured(overall_air, air_now) }
+
+    at_base = light
+    for step, height in joined[band.start..band.end] {
+      at = band.start + step
+      if is_air and findings[at] is :clear {
+        // A cloud's dim top can be in the band, but only below the air that it hides.
+        air_above = Mean.of_all(overall.last_items(max(overall.size - step, faint_layer_gates)))
+        is_lit = light is some(known) and known.reaches(air_above, gain_error)
+        if not is_lit and not has_light_under(recent[at..]) {
+          layer = bands.get(index - 1) else return at
+          is_in_layer = step == 0 or has_faded(at_base, light)
+          return if is_in_layer { without_fringes(layer, findings).0 } else { at }
+        }
+      }
+
+      if edit light is some(known) { known.pass(height.gate, overall[step], now[step]) }
+    }
+
+    if shows_the_light { light = light?.above(overall_air, air_now, gain_error) }
+  }
+
+  none
+}
+
+// Returns none unless every shot measured the whole band.
+fn levels_in(band: Band, heights: [Height]) -> List<Mean>? {
+  stretch = heights[band.start..band.end]
+  if stretch.any(height => height.reading is not :measured(_)) { return none }
+  stretch.filter_map(height => level_at(height))
+}
+
+// The recent shots' light is `share` of the whole run's, less `lost`.
+type RecentLight { share: F64 = 1.0, lost: F64 = 0.0, variance: F64 = 0.0 }
+
+fn RecentLight.measured(overall_air: Mean, air_now: Mean) -> RecentLight {
+  RecentLight {
+    share: air_now.level() / overall_air.level(),
+    variance: variance_between(overall_air, air_now, air_now.level()),
+  }
+}
+
+// Takes any extra echo at this gate to be cloud. Noise counts both ways, so that it cancels.
+fn RecentLight.pass(edit self, gate: Gate, overall: Mean, now: Mean) {
+  expected = @level(overall)
+  loss = loss_per_level(gate, cloud_lidar_ratio)
+  @lost += loss * (now.level() - expected)
+  @variance += loss.powi(2) * variance_between(overall, now, max(now.level(), expected))
+}
+
+// Returns the recent level to expect where the whole run has this one, if nothing there is new.
+fn RecentLight.level(self, overall: Mean) -> F64 { @share * overall.level() - @lost }
+
+fn RecentLight.variance_with(self, gain_error: F64) -> F64 {
+  @variance + (gain_error * @lost).powi(2)
+}
+
+// Whether more is left in this air than an opaque cloud leaves, or as much as the whole run had.
+fn RecentLight.reaches(self, overall_air: Mean, gain_error: F64) -> Bool {
+  (level, variance) = (@level(overall_air), @variance_with(gain_error))
+  own_variance = @share.powi(2) * overall_air.variance_at(overall_air.level())
+  level - allowed_errors * (variance + own_variance).sqrt() > thin_layer_light
+    or level - allowed_errors * variance.sqrt() >= overall_air.level() - least_change
+}
+
+// Returns the light as a share alone, since the next layer dims the whole run's light too.
+fn RecentLight.above(self, overall_air: Mean, air_now: Mean, gain_error: F64) -> RecentLight {
+  // New ash takes more light than its echo accounts for.
+  error = air_now.variance_at(air_now.level()).sqrt()
+  if air_now.level() + errors_in_light * error < @level(overall_air) {
+    return RecentLight.measured(overall_air, air_now)
+  }
+
+  share_lost = @lost / overall_air.level()
+  RecentLight {
+    share: @share - share_lost,
+    variance: @variance_with(gain_error)
+      + share_lost.powi(2) * overall_air.variance_at(overall_air.level()),
+  }
+}
+
+// Whether light was plainly lost between two heights, so that what's between them isn't just air.
+fn has_faded(below: RecentLight?, above: RecentLight?) -> Bool {
+  (some(before), some(after)) = (below, above) else return false
+  after.lost - before.lost > errors_in_light * (after.variance - before.variance).sqrt()
+}
+
+// The recent shots are among the whole run's, so some of their noise is in both.
+fn variance_between(overall: Mean, now: Mean, level: F64) -> F64 {
+  max(now.variance_at(level) - overall.variance_at(level), 0.0)
+}
+
+// Whether these heights got more light than an opaque cloud leaves. Nothing sends back more of the
+// light that it takes than cloud does. So unlike the level of the air, their total echo can't be
+// made up by a bright layer on an opaque cloud.
+pub fn has_light_under(above: [Height]) -> Bool {
+  var echo: Mean? = none
+  for height in above {
+    point = level_at(height) else continue
+    weighted = point.with_weight(loss_per_level(height.gate, cloud_lidar_ratio))
+    total = echo?.plus(weighted) else weighted
+    error = total.variance_at(total.level()).sqrt()
+    if (total.level() - errors_in_light * error) * total.weight > thin_layer_light { return true }
+    echo = total
+  }
+
+  false
+}
