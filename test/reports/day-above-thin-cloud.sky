@@ -1,0 +1,2 @@
+daylight 1
+cloud 4500..4800 depth 0.6

@@ -1,0 +1,13 @@
+Shots: 10,000 fired, 9,896 accepted, 3 rejected as the filter moved, 101 lost to full buffers
+  9,880 with the 1/36 filter
+  16 with the 1/216 filter
+Fit: 1.699 analog codes per photon, from 36 heights with the 1/36 filter
+
+Base m   Top m  Base ft  Top ft  Finding
+ 6,000  and up   19,690  and up  unseen, no usable echo
+ 5,100   6,000   16,730  19,690  faint layer, 1.9 times the air's echo, top not seen
+ 3,900   5,100   12,800  16,730  unseen, in a layer's shadow
+ 3,000   3,900    9,840  12,800  faint layer, 17.8 times the air's echo, top not seen
+ 1,620   3,000    5,310   9,840  clear
+ 1,500   1,620    4,920   5,310  cloud
+     0   1,500        0   4,920  clear
