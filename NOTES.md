@@ -11,7 +11,7 @@ None.
 5. Once a shot has overwhelmed the detector, no more are asked for until the darkest filter is on its way or the laser is stopped. That outranks `--filter`.
 6. Layers are reported at their true heights, and an empty sky has none. Nor has clean air above a thin cloud, however long the run.
 7. A long run takes no more memory than a short one.
-8. Between faint layers of ash, 300 m or more of ash that's twice as bright as the air is never reported as clear.
+8. Between faint layers of ash, 300 m or more of ash that's twice as bright as the air is never reported as clear, even above thin cloud, or if the plume came late and was there for all of the last 1,000 shots.
 9. A layer that one filter's shots show isn't reported as clear because the others saw an empty sky, apart from under 300 m at its edges.
 10. No air is clear above a layer that stopped the laser.
 11. The rules that make air unseen never hide a layer, and never make air clear.
@@ -48,6 +48,9 @@ None.
 - In a run too short to fit the channels, the lowest heights often can't be measured. Above such a height, a band between layers is in shadow if it's 270 m deep or more.
 - With `--filter`, a run with no fit has nothing clear above a height that some shot didn't measure, unless 300 m of air higher up returns over 25% of an empty sky's echo. That's for rule 4, and it can hide clean air beside a layer from a depth of about 0.5.
 - Above the highest layer, only the joined profile is tested for a shadow, and not each filter's own. A band there that's unseen for any other reason is plain unseen.
+- A gap that's in shadow because of cloud below or of a late plume is only marked so if it would otherwise be clear, and is at least 270 m deep.
+- Ash has changed, for judging a gap, if the last 1,000 shots differ from the whole run over any 300 m at or below it, by five standard errors and 2% more than cloud explains.
+- If the whole run misses the lowest or highest layer of a late plume, that layer is in shadow along with the gap.
 - A layer between 18 and 21 km has no row in the report, but counts as a layer above a band that may be in shadow.
 - A layer's strength is a low estimate of its peak, and is left out if that's under 1.05.
 - A line of a sky ends at a carriage return, a line feed, or the two in that order. The other order ends two lines.

@@ -9,7 +9,7 @@ import ./profile { Echo, Height }
 import ./segments { Mean, Segment, find_segments, significance, tolerance }
 
 // From this backscatter on, a layer is called cloud. That's a visibility of about 2 km.
-const cloud_backscatter = 1e-4
+pub const cloud_backscatter = 1e-4
 
 // No kind of particle takes less light than this from the beam, for each unit that it sends back.
 const least_lidar_ratio = 15.0

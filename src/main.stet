@@ -10,6 +10,7 @@ import ./layers
 import ./opacity
 import ./passing
 import ./periods
+import ./plumes
 import ./profile
 import ./report
 import ./shadows
@@ -87,7 +88,8 @@ fn report_on(tally: Tally, ending: Ending, chosen: Filter?) -> Report {
   var trusted = opacity.hide_doubtful(shaded, heights, gain_error)
   if chosen is not none and best_fit is none { trusted = opacity.hide_unproven(trusted, heights) }
   lit = opacity.hide_unlit(trusted, heights)
-  current = arrivals.hide_blocked(lit, heights, tally, best_fit)
+  unblocked = arrivals.hide_blocked(lit, heights, tally, best_fit)
+  current = plumes.shade(unblocked, heights, profile.recent(tally, best_fit?.gain), gain_error)
   findings = shadows.mark_above_layers(current, heights)
   proof opacity.whole_bands_keep_light(current, findings, heights)
   text = report.run_summary(tally, best_fit, ending) + "\n" + report.layer_table(findings)
@@ -155,12 +157,6 @@ spec fn is_the_joined_profile(heights: [profile.Height]) -> Bool {
   last profile.join returned joined and identical(heights, joined)
 }
 
-spec fn only_doubts_air(before: [layers.Finding], after: [layers.Finding]) -> Bool {
-  after.size == before.size and every at in 0..before.size {
-    identical(after[at], before[at]) or (before[at] is :clear and after[at] is :unseen | :shadowed)
-  }
-}
-
 fn main() -> u8 {
   // The sums that are fitted are the whole run's, or those of the period that has just ended.
   claim before fit.best_fit(fitted) {
@@ -192,7 +188,7 @@ fn main() -> u8 {
 
   // Once the layers have been found, none is hidden or changed, and no air becomes clear.
   claim before report.layer_table(reported) {
-    last passing.add_layers returned found and only_doubts_air(found, reported)
+    last passing.add_layers returned found and plumes.only_doubts_air(found, reported)
   }
 
   // The report never calls air clear that the beam didn't light.

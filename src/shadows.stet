@@ -13,7 +13,7 @@ import ./segments { Mean }
 const suspect_brightness = 1.5
 
 // Ash that's 300 m deep fills this many gates, wherever it begins.
-const thin_ash_gates = 300 / gate_meters - 1
+pub const thin_ash_gates = 300 / gate_meters - 1
 
 spec fn has_layers_around(findings: [Finding], at: Int) -> Bool {
   (any below in 0..at { findings[below] is :faint_layer(_) | :cloud })
@@ -107,12 +107,12 @@ fn is_between_layers(band: Band, findings: [Finding]) -> Bool {
 
 fn has_layer(findings: [Finding]) -> Bool { findings.any(finding => finding.is_layer()) }
 
-fn outshines_clean_air(points: [Mean], light: F64) -> Bool {
+pub fn outshines_clean_air(points: [Mean], light: F64) -> Bool {
   light <= 0.0 or Mean.of_all(points).level() >= suspect_brightness * light
 }
 
 // Whether any 300 m of a band could be twice as bright as the air. Its mean can miss that.
-fn may_hold_thin_ash(points: [Mean], least_light: F64) -> Bool {
+pub fn may_hold_thin_ash(points: [Mean], least_light: F64) -> Bool {
   for end in thin_ash_gates..=points.size {
     part = Mean.of_all(points[end - thin_ash_gates..end])
     error = part.variance_at(part.level()).sqrt()

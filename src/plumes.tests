@@ -1,0 +1,61 @@
+import ./fit { best_fit }
+import ./helpers { observe }
+import ./layers { classify }
+
+// Returns the kind of each band from the ground to the top of the plume.
+fn kinds_for(sky: Str, shots: u32 = 2000) -> Text {
+  tally = observe(sky, shots)
+  fit = best_fit(tally)
+  (joined, recent) = (profile.join(tally, fit?.gain), profile.recent(tally, fit?.gain))
+  findings = shade(classify(joined), joined, recent, fit?.gain_error() else 0.0)
+  group(findings[..4200 / 30]).map(band => band.kind.name).join(" ")
+}
+
+// In the gap, a depth of 0.03 doubles the air's echo.
+fn plume(gap_depth: F64, spell: Str = "") -> Text {
+  ["2400..3000 depth 0.7", "3000..3600 depth {gap_depth}", "3600..4200 depth 0.2"]
+    .map(layer => "ash {layer} {spell}\n")
+    .join("")
+}
+
+const gaps = [(0.0, "clear"), (0.032, "shadowed")]
+
+test "a cloud dims the plume above it, whether it's steady, has gone or has just come" {
+  (depth, gap) = each(gaps)
+  cloud = "cloud 1500..1600 depth 0.3 {each("", "shots 100..900", "shots 1001..2000")}"
+  expect kinds_for(plume(depth) + cloud) == "clear cloud clear faint_layer {gap} faint_layer"
+}
+
+test "the last shots judge a gap if a cloud that clipped has no air on it" {
+  (depth, gap) = each(gaps)
+  expect kinds_for(plume(depth) + "cloud 2430..2490 depth 9 shots 500..600")
+    .ends_with("cloud faint_layer {gap} faint_layer")
+}
+
+test "a late plume is judged by the last shots" {
+  (depth, gap) = each(gaps)
+  expect kinds_for(plume(depth, "shots 2001..3000"), 3000) == "clear faint_layer {gap} faint_layer"
+}
+
+test "so is ash that comes late to the gap in a steady plume" {
+  expect kinds_for(plume(0.0) + "ash 3000..3600 depth 0.032 shots 3001..4000", 4000)
+    == "clear faint_layer shadowed faint_layer"
+}
+
+test "a steady sky with no cloud is left to shadows.stet" {
+  expect kinds_for(plume(0.032)) == "clear faint_layer clear faint_layer"
+}
+
+test "a plume that the whole run misses is in shadow from its base to its top, if its gap could be ash" {
+  (sky, expected) = each(
+    (plume(0.032), "2400 4200 21000"),
+    (plume(0.0).replace("depth 0.7", "depth 0.03").replace("depth 0.2", "depth 0.03"), "21000"),
+    ("ash 2400..4200 depth 0.1", "21000"),
+  )
+
+  (empty, late) = (observe("", 1000), observe(sky, 1000))
+  gain = best_fit(empty)?.gain
+  findings = List.filled(700, Finding.clear)
+  shaded = shade(findings, profile.join(empty, gain), profile.join(late, gain), 0.0)
+  expect group(shaded).map(band => "{30 * band.end}").join(" ") == expected
+}
