@@ -1,0 +1,1 @@
+--seed 205 --shots 6000 --stalls 0
