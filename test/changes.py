@@ -67,6 +67,18 @@ def a_passing_layer_moves_no_other_and_makes_none_up(rng, look):
     assert kind == "faint" and abs(low - base) <= GATE and abs(high - top) <= GATE
 
 
+def a_passing_cloud_doesnt_fill_the_clean_air_between_two_layers(rng, look):
+    """The darkest filters only get a few shots of them, as the wheel goes by."""
+    base, low = rng.randint(1000, 2000), rng.randint(2400, 2800)
+    high = low + rng.randint(330, 500)
+    sky = f"daylight 0\ncloud {base}..{base + 80} depth {rng.uniform(0.3, 0.4)} shots 200..{rng.randint(220, 400)}\n"
+    sky += f"ash {low - 400}..{low} depth {rng.uniform(0.1, 0.2)}\nash {high}..{high + 500} depth {rng.uniform(0.15, 0.25)}\n"
+    assert all(top <= low + GATE or bottom >= high - GATE for bottom, top, _ in layers(look(sky, 1000)))
+
+
+for seed in range(100):
+    try_rule(a_passing_cloud_doesnt_fill_the_clean_air_between_two_layers, seed)
+
 for seed in range(30):
     try_rule(ash_that_comes_with_a_bright_layer_is_not_clear, seed)
     try_rule(ash_under_a_passing_cloud_is_not_clear, seed)
