@@ -31,7 +31,7 @@ None.
 - A shot that clips is still accepted. Its clipped heights are taken from the darker filters, and are reported as cloud if none of those measured them.
 - The counter is saturated at 30 counts in a gate, and the analog channel at code 4,095.
 - The fit uses heights with at least 3 photons a shot, and needs 10,000 photons through one filter. Without a fit, no height is taken from the analog channel.
-- Each filter's shots count in the profile for the light that they gathered, so it mostly shows the sky as the lightest filter saw it. If a filter saw another sky, by six standard errors and 5% over any 300 m, the report also has that filter's own layers and shadows, and `--profile` doesn't.
+- Each filter's shots count in the profile for the light that they gathered, so it mostly shows the sky as the lightest filter saw it. If a filter saw another sky, by six standard errors and 5% over any 300 m, the report also has that filter's own layers and shadows, and `--profile` doesn't. Its layer only fills 300 m or more of clear air between two others if it has an echo there, of six standard errors.
 - A layer has to stand out by six standard errors and by 5%. It's called cloud from a backscatter of 0.1 per km and steradian.
 - The 30 m above a bright layer reads low by up to 1% of its counts, skylight included, since the counter can still be blind. That's allowed for in finding layers, and isn't corrected in the profile.
 - If a layer's top doesn't show, it's reported as far up as it stands out most. If that leaves 300 m or more, those heights are unseen.

@@ -5,9 +5,9 @@
 import ./bands { Band, group }
 import ./fit { Fit }
 import ./hardware { Filter }
-import ./layers { Finding, classify, faint_layer_gates }
+import ./layers { Finding, classify, faint_layer_gates, level_at }
 import ./profile { Height }
-import ./segments { significance, tolerance }
+import ./segments { Mean, significance, tolerance }
 import ./shadows
 import ./tally { Tally }
 
@@ -31,7 +31,7 @@ pub fn add_layers(findings: [Finding], joined: [Height], tally: Tally, fit: Fit?
     // For the same sky, the joined profile has less noise and truer edges.
     if not shows_another_sky(own, joined) { continue }
     own_findings = shadows.mark(classify(own), own, fit?.gain_error() else 0.0)
-    add_own_layers(edit all_found, own_findings)
+    add_own_layers(edit all_found, without_dark_joins(own_findings, own, all_found))
     add_own_shadows(edit all_found, own_findings)
   }
 
@@ -66,6 +66,26 @@ fn disagree(own: [Height], joined: [Height]) -> Bool {
   }
 
   difference.abs() > max(significance * variance.sqrt(), tolerance * photons)
+}
+
+// A filter's few photons can run two layers together. Returns its findings without the layer in any
+// clear 300 m or more that it joins up, unless that has an echo of its own.
+fn without_dark_joins(own_findings: [Finding], own: [Height], found: [Finding]) -> List<Finding> {
+  claim result.size == own_findings.size
+
+  var kept = copy own_findings
+  for gap in group(found) {
+    if gap.kind != :clear or gap.end - gap.start < faint_layer_gates { continue }
+    is_joined = [gap.start - 1, gap.end].all(
+      at => found.get(at) is some(beside) and beside.is_layer()
+    ) and own_findings[gap.start..gap.end].all(finding => finding.is_layer())
+    echo = Mean.of_all(own[gap.start..gap.end].filter_map(height => level_at(height)))
+    if is_joined and echo.at_least() <= 0.0 {
+      for at in gap.start..gap.end { kept[at] = :unseen }
+    }
+  }
+
+  kept
 }
 
 fn add_own_layers(edit findings: [Finding], own: [Finding]) {
