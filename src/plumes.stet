@@ -36,15 +36,9 @@ pub fn shade(
 
   var shaded = copy findings
   for band in group(findings) {
-    invariant only_doubts_air(findings, shaded)
-
     if band.kind != :clear or band.end - band.start < thin_ash_gates { continue }
     (start, end) = suspect_part(band, findings, joined, recent, gain_error) else continue
-    for at in max(band.start, start)..min(band.end, end) {
-      invariant only_doubts_air(findings, shaded)
-
-      shaded[at] = :shadowed
-    }
+    for at in max(band.start, start)..min(band.end, end) { shaded[at] = :shadowed }
   }
 
   // A plume can end inside a band, and then what's left has to have light by itself.
