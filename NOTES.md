@@ -50,6 +50,7 @@ None.
 - Above the highest layer, only the joined profile is tested for a shadow, and not each filter's own. A band there that's unseen for any other reason is plain unseen.
 - A gap that's in shadow because of cloud below or of a late plume is only marked so if it would otherwise be clear, and is at least 270 m deep.
 - Ash has changed, for judging a gap, if the last 1,000 shots differ from the whole run over any 300 m at or below it, by five standard errors and 2% more than cloud explains.
+- A late plume's gap needs a layer on each side that the whole run or the last 1,000 shots can tell from it.
 - If the whole run misses the lowest or highest layer of a late plume, that layer is in shadow along with the gap.
 - A layer between 18 and 21 km has no row in the report, but counts as a layer above a band that may be in shadow.
 - A layer's strength is a low estimate of its peak, and is left out if that's under 1.05.

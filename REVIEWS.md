@@ -1,4 +1,5 @@
 # Reviews
+Bugs 1, 2, 4, 5 and 6 below have since been mended, and so has the first known gap. Bugs 3 and 7 are open.
 
 ## 2027-01-09, at 79bd1cd, after `--filter`
 I held about 35,000 random skies against their reports, steady and changing, from 1 to 100,000 shots, with each filter and with none chosen. That includes 17 of the scripts' own rules, run through each filter. I also tried 600 skies that change where periods meet, runs of up to a million shots, bad options, extreme numbers in a sky, a sky that changes with every shot, and a full disk. The counts always added up, `--every` never changed the whole run's report, no shot went through a lighter filter than the chosen one, and nothing panicked or was slow.
