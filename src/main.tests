@@ -44,6 +44,14 @@ test "each failure has its exit code" with scenarios {
   })
 }
 
+test "a sky that gives its daylight twice is refused at the second" with scenarios {
+  with_tool(() => {
+    sky = "# dusk\ndaylight 0.1\n\nash 4200..4800 depth 0.02\ndaylight 1\n"
+    expect run_command("", input: sky)
+      == CommandResult { exit_code: 2, stderr: "ash-lidar: line 5: daylight was already given\n" }
+  })
+}
+
 test "the report accounts for the shots, and ends at an opaque cloud" with scenarios {
   with_tool(() => {
     text = run_command(

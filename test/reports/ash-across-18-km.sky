@@ -1,0 +1,1 @@
+ash 17400..18600 depth 0.02

@@ -1,0 +1,1 @@
+--filter 1 --stalls 0

@@ -1,0 +1,1 @@
+cloud 0..200 depth 30

@@ -1,0 +1,1 @@
+--shots 4000 --every 2000

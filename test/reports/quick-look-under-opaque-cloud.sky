@@ -1,0 +1,1 @@
+cloud 2032..2442 depth 3.06

@@ -1,0 +1,1 @@
+--stalls 100
