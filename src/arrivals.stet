@@ -5,13 +5,12 @@
 // overcast.stet looks for changes that they could be too dim or too scattered to show.
 import ./bands { Band, group }
 import ./beam { Beam, allowed_errors, ash_lidar_ratio, cloud_lidar_ratio, loss_per_level }
+import ./comparison { Pair, pairs_of }
 import ./fit { Fit }
 import ./hardware { background_gates, echo_gates }
 import ./layers { Finding, classify, faint_layer_gates, level_at }
 import ./opacity { hide_from, hide_unlit, is_clear_only_in_light, least_light, only_hides_air }
-import ./overcast {
-  errors_in_light, first_unreached, has_light_under, least_change, thin_layer_light,
-}
+import ./overcast { errors_in_light, first_unreached, has_light_under, thin_layer_light }
 import ./passing { without_fringes }
 import ./profile { Height }
 import ./segments { Mean, significance }
@@ -94,7 +93,7 @@ type Ascent {
   gain_error: F64?,  // This is none if there's no fit.
   // The recent shots' light.
   beam: Beam = Beam(),
-  // That light over the whole run's. A layer that comes or goes scales every echo above it.
+  // That light over the whole run's.
   dimming: F64 = 1.0,
 }
 
@@ -114,33 +113,19 @@ fn Ascent.first_new_cloud(edit self, findings: [Finding], bands: [Band]) -> Int?
   none
 }
 
-// The mean level of some heights in the recent shots, and in the whole run.
-data Comparison { recent: Mean, overall: F64 }
-
-fn Ascent.compare(self, start: Int, end: Int) -> Comparison? {
-  var points = List<Mean>(), overall = List<Mean>()
-  for at in start..end {
-    point = level_at(@recent[at]) else continue
-    overall.push((level_at(@joined[at]) else continue).with_weight(point.weight))
-    points.push(point)
-  }
-
-  if points.is_empty() { return none }
-  Comparison { recent: Mean.of_all(points), overall: Mean.of_all(overall).level() }
+fn Ascent.compare(self, start: Int, end: Int) -> Pair? {
+  pairs = pairs_of(@joined[start..end], @recent[start..end])
+  if pairs.is_empty() { none } else { Pair.matched_mean_of(pairs) }
 }
 
-// Whether the profiles differ at these heights by more than the dimming below them explains.
 fn Ascent.has_changed(self, start: Int, end: Int) -> Bool {
-  both = @compare(start, end) else return false
-  (level, expected) = (both.recent.level(), @dimming * both.overall)
-  error = both.recent.variance_at(max(level, expected)).sqrt()
-  (level - expected).abs() > max(significance * error, least_change * expected)
+  @compare(start, end) is some(mean) and mean.shows(:new_layer, @dimming)
 }
 
 fn Ascent.measure(edit self, air: Band) {
-  both = @compare(air.start, air.end) else return
-  if @has_changed(air.start, air.end) { @dimming = both.recent.level() / both.overall }
-  @beam.measure(both.recent)
+  mean = @compare(air.start, air.end) else return
+  if mean.shows(:new_layer, @dimming) { @dimming = mean.dimming() }
+  @beam.measure(mean.recent)
 }
 
 fn Ascent.may_be_new(self, layer: Band, air_above: Band) -> Bool {
@@ -190,7 +175,7 @@ fn Ascent.end_of_tail(self, air: Band) -> Int {
 // Returns where a new layer below leaves too little light to show an opaque cloud in this air.
 fn Ascent.first_blind(self, air: Band) -> Int? {
   if @dimming >= 1.0 { return none }
-  light = @dimming * (try @compare(air.start, air.end)).overall
+  light = @dimming * (try @compare(air.start, air.end)).overall.level()
   air.start + try @recent[air.start..air.end].find_where(height => could_hide_cloud(height, light))
 }
 

@@ -5,6 +5,7 @@
 // the recent shots. So their extra echo is added up from the ground.
 import ./bands { Band }
 import ./beam { allowed_errors, cloud_lidar_ratio, loss_per_level }
+import ./comparison { Pair, least_change, pairs_of }
 import ./hardware { Gate }
 import ./layers { Finding, faint_layer_gates, level_at }
 import ./passing { without_fringes }
@@ -18,10 +19,6 @@ pub const thin_layer_light = 0.004
 // Light, or a fall in it, is looked for up to every height, so noise has many chances.
 pub const errors_in_light = 4.0
 
-// Air is only clear if the gaps in an opaque cloud let 2.5% of the light through, and then they
-// take as much from the cloud's mean echo.
-pub const least_change = 0.02
-
 // Returns the lowest clear height that the recent shots can't be shown to have lit. `bands` are
 // clear where neither profile has a layer.
 pub fn first_unreached(
@@ -34,15 +31,15 @@ pub fn first_unreached(
   // This is none from a height that some shot didn't measure, up to the next 300 m of air.
   var light: RecentLight? = RecentLight {}
   for index, band in bands {
-    (some(overall), some(now)) = (levels_in(band, joined), levels_in(band, recent)) else {
+    pairs = measured_pairs(band, joined, recent) else {
       light = none
       continue
     }
 
     is_air = band.kind == :clear
-    (overall_air, air_now) = (Mean.of_all(overall), Mean.of_all(now))
-    shows_the_light = is_air and overall.size >= faint_layer_gates and overall_air.at_least() > 0.0
-    if shows_the_light and light is none { light = RecentLight.measured(overall_air, air_now) }
+    (overall, mean) = (pairs.map(pair => pair.overall), Pair.mean_of(pairs))
+    shows_the_light = is_air and pairs.size >= faint_layer_gates and mean.overall.at_least() > 0.0
+    if shows_the_light and light is none { light = RecentLight.measured(mean) }
 
     at_base = light
     for step, height in joined[band.start..band.end] {
@@ -58,38 +55,36 @@ pub fn first_unreached(
         }
       }
 
-      if edit light is some(known) { known.pass(height.gate, overall[step], now[step]) }
+      if edit light is some(known) { known.pass(height.gate, pairs[step]) }
     }
 
-    if shows_the_light { light = light?.above(overall_air, air_now, gain_error) }
+    if shows_the_light { light = light?.above(mean, gain_error) }
   }
 
   none
 }
 
 // Returns none unless every shot measured the whole band.
-fn levels_in(band: Band, heights: [Height]) -> List<Mean>? {
-  stretch = heights[band.start..band.end]
-  if stretch.any(height => height.reading is not :measured(_)) { return none }
-  stretch.filter_map(height => level_at(height))
+fn measured_pairs(band: Band, joined: [Height], recent: [Height]) -> List<Pair>? {
+  (overall, now) = (joined[band.start..band.end], recent[band.start..band.end])
+  if overall.any(height => height.reading is not :measured(_)) { return none }
+  if now.any(height => height.reading is not :measured(_)) { return none }
+  pairs_of(overall, now)
 }
 
 // The recent shots' light is `share` of the whole run's, less `lost`.
 type RecentLight { share: F64 = 1.0, lost: F64 = 0.0, variance: F64 = 0.0 }
 
-fn RecentLight.measured(overall_air: Mean, air_now: Mean) -> RecentLight {
-  RecentLight {
-    share: air_now.level() / overall_air.level(),
-    variance: variance_between(overall_air, air_now, air_now.level()),
-  }
+fn RecentLight.measured(air: Pair) -> RecentLight {
+  RecentLight { share: air.dimming(), variance: air.variance_between(air.recent.level()) }
 }
 
 // Takes any extra echo at this gate to be cloud. Noise counts both ways, so that it cancels.
-fn RecentLight.pass(edit self, gate: Gate, overall: Mean, now: Mean) {
-  expected = @level(overall)
+fn RecentLight.pass(edit self, gate: Gate, pair: Pair) {
+  (level, expected) = (pair.recent.level(), @level(pair.overall))
   loss = loss_per_level(gate, cloud_lidar_ratio)
-  @lost += loss * (now.level() - expected)
-  @variance += loss.powi(2) * variance_between(overall, now, max(now.level(), expected))
+  @lost += loss * (level - expected)
+  @variance += loss.powi(2) * pair.variance_between(max(level, expected))
 }
 
 // Returns the recent level to expect where the whole run has this one, if nothing there is new.
@@ -108,18 +103,18 @@ fn RecentLight.reaches(self, overall_air: Mean, gain_error: F64) -> Bool {
 }
 
 // Returns the light as a share alone, since the next layer dims the whole run's light too.
-fn RecentLight.above(self, overall_air: Mean, air_now: Mean, gain_error: F64) -> RecentLight {
+fn RecentLight.above(self, air: Pair, gain_error: F64) -> RecentLight {
   // New ash takes more light than its echo accounts for.
-  error = air_now.variance_at(air_now.level()).sqrt()
-  if air_now.level() + errors_in_light * error < @level(overall_air) {
-    return RecentLight.measured(overall_air, air_now)
+  error = air.recent.variance_at(air.recent.level()).sqrt()
+  if air.recent.level() + errors_in_light * error < @level(air.overall) {
+    return RecentLight.measured(air)
   }
 
-  share_lost = @lost / overall_air.level()
+  share_lost = @lost / air.overall.level()
   RecentLight {
     share: @share - share_lost,
     variance: @variance_with(gain_error)
-      + share_lost.powi(2) * overall_air.variance_at(overall_air.level()),
+      + share_lost.powi(2) * air.overall.variance_at(air.overall.level()),
   }
 }
 
@@ -127,11 +122,6 @@ fn RecentLight.above(self, overall_air: Mean, air_now: Mean, gain_error: F64) ->
 fn has_faded(below: RecentLight?, above: RecentLight?) -> Bool {
   (some(before), some(after)) = (below, above) else return false
   after.lost - before.lost > errors_in_light * (after.variance - before.variance).sqrt()
-}
-
-// The recent shots are among the whole run's, so some of their noise is in both.
-fn variance_between(overall: Mean, now: Mean, level: F64) -> F64 {
-  max(now.variance_at(level) - overall.variance_at(level), 0.0)
 }
 
 // Whether these heights got more light than an opaque cloud leaves. Nothing sends back more of the

@@ -5,16 +5,13 @@
 import ./air
 import ./bands { Band, group }
 import ./beam { Beam, ash_lidar_ratio, cloud_lidar_ratio }
+import ./comparison { Pair, pairs_of }
 import ./hardware { background_gates }
 import ./layers { Finding, cloud_backscatter, faint_layer_gates, level_at }
 import ./opacity { hide_unlit, is_clear_only_in_light }
 import ./profile { Height }
 import ./segments { Mean, find_segments }
 import ./shadows { may_hold_thin_ash, outshines_clean_air, thin_ash_gates }
-
-// A change only leads to a second test of the gap, so it needs less than a layer does.
-const errors_in_change = 5.0
-const least_change = 0.02
 
 // No layer is hidden or changed, and no air becomes clear.
 pub spec fn only_doubts_air(before: [Finding], after: [Finding]) -> Bool {
@@ -135,7 +132,8 @@ fn has_ash_changed(findings: [Finding], joined: [Height], recent: [Height]) -> B
   var start = 0
   for piece in findings.chunks_by(finding => finding is :cloud) {
     end = start + piece.size
-    if piece[0] is not :cloud and differ_in_shape(joined[start..end], recent[start..end]) {
+    if piece[0] is not :cloud
+        and differ_in_shape(pairs_of(joined[start..end], recent[start..end])) {
       return true
     }
 
@@ -145,22 +143,11 @@ fn has_ash_changed(findings: [Finding], joined: [Height], recent: [Height]) -> B
   false
 }
 
-fn differ_in_shape(joined: [Height], recent: [Height]) -> Bool {
-  var now = List<Mean>(), overall = List<Mean>()
-  for at, height in recent {
-    point = level_at(height) else continue
-    overall.push((level_at(joined[at]) else continue).with_weight(point.weight))
-    now.push(point)
-  }
-
-  dimming = Mean.of_all(now).level() / Mean.of_all(overall).level()
-  for end in faint_layer_gates..=now.size {
-    part = Mean.of_all(now[end - faint_layer_gates..end])
-    expected = dimming * Mean.of_all(overall[end - faint_layer_gates..end]).level()
-    error = part.variance_at(max(part.level(), expected)).sqrt()
-    if (part.level() - expected).abs() > max(errors_in_change * error, least_change * expected) {
-      return true
-    }
+fn differ_in_shape(pairs: [Pair]) -> Bool {
+  dimming = Pair.matched_mean_of(pairs).dimming()
+  for end in faint_layer_gates..=pairs.size {
+    part = Pair.matched_mean_of(pairs[end - faint_layer_gates..end])
+    if part.shows(:changed_ash, dimming) { return true }
   }
 
   false
