@@ -1,6 +1,6 @@
 // Groups neighboring heights that have the same kind of finding.
 import ./hardware { gate_meters }
-import ./layers { Finding }
+import ./layers { Finding, faint_layer_gates }
 
 // The gates above this are only recorded so that a layer near it has something to be compared with.
 pub const reported_gates = 18_000 / gate_meters
@@ -57,4 +57,17 @@ pub fn group(findings: [Finding]) -> List<Band> {
   }
 
   bands
+}
+
+// A search of only some of the shots gives a layer rough edges. Returns such a layer's start and
+// end, without any fringe of under 300 m around what the findings already have of it.
+pub fn without_fringes(start: Int, end: Int, findings: [Finding]) -> (Int, Int) {
+  found = findings[start..end]
+  first = found.find_where(finding => finding.is_layer()) else return (start, end)
+  last = found.find_last_where(finding => finding.is_layer()) else first
+  (below, above) = (first, found.size - 1 - last)
+  (
+    if below < faint_layer_gates { start + below } else { start },
+    if above < faint_layer_gates { end - above } else { end },
+  )
 }

@@ -12,6 +12,13 @@ pub const cloud_lidar_ratio = 18.0
 // An echo may come out this many standard errors low, and the beam's light as many high.
 pub const allowed_errors = 3.0
 
+// An opaque cloud lets 0.25% of the light up and back, and the air's own echo can add a third to
+// that. A layer that's shown to leave more than this is thin.
+pub const thin_layer_light = 0.004
+
+// Light, or a fall in it, is looked for up to every height, so noise has many chances.
+pub const errors_in_light = 4.0
+
 // Some error in a beam's light doesn't shrink as shots are added. This allowance for it, as a
 // fraction of the light that was lost, comes from trying random plumes.
 const lasting_error = 0.003
@@ -53,4 +60,21 @@ pub fn Beam.least_light(self, gain_error: F64) -> F64 {
 // A layer takes light in proportion to its echo, however much the beam has already been dimmed.
 pub fn loss_per_level(gate: Gate, lidar_ratio: F64) -> F64 {
   (2.0 * lidar_ratio * air.backscatter(gate) * F64(gate_meters)).expm1()
+}
+
+// Whether these heights got more light than an opaque cloud leaves. Nothing sends back more of the
+// light that it takes than cloud does. So unlike the level of the air, their total echo can't be
+// made up by a bright layer on an opaque cloud.
+pub fn has_light_under(above: [Height]) -> Bool {
+  var echo: Mean? = none
+  for height in above {
+    point = level_at(height) else continue
+    weighted = point.with_weight(loss_per_level(height.gate, cloud_lidar_ratio))
+    total = echo?.plus(weighted) else weighted
+    error = total.variance_at(total.level()).sqrt()
+    if (total.level() - errors_in_light * error) * total.weight > thin_layer_light { return true }
+    echo = total
+  }
+
+  false
 }

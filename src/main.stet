@@ -1,7 +1,7 @@
 // ash-lidar [SKY] [--shots N] [--seed N] [--stalls PERCENT] [--every N] [--filter N] [--profile]
 import cli
 import io
-import ./arrivals
+import ./ceiling
 import ./driver { Ending }
 import ./fit
 import ./hardware { Filter, Lidar }
@@ -88,7 +88,7 @@ fn report_on(tally: Tally, ending: Ending, chosen: Filter?) -> Report {
   var trusted = opacity.hide_doubtful(shaded, heights, gain_error)
   if chosen is not none and best_fit is none { trusted = opacity.hide_unproven(trusted, heights) }
   lit = opacity.hide_unlit(trusted, heights)
-  unblocked = arrivals.hide_blocked(lit, heights, tally, best_fit)
+  unblocked = ceiling.hide_blocked(lit, heights, tally, best_fit)
   current = plumes.shade(unblocked, heights, profile.recent(tally, best_fit?.gain), gain_error)
   findings = shadows.mark_above_layers(current, heights)
   proof opacity.whole_bands_keep_light(current, findings, heights)
@@ -198,7 +198,7 @@ fn main() -> u8 {
 
   // Nor air above a layer that stopped the laser.
   claim before report.layer_table(reported) {
-    last fit.best_fit(fitted) returned _ and arrivals.is_clear_only_under_glare(reported, fitted)
+    last fit.best_fit(fitted) returned _ and ceiling.is_clear_only_under_glare(reported, fitted)
   }
 
   // The layers over time are made from the findings that the periods' tables show.

@@ -3,55 +3,49 @@
 // A cloud that's deep, drifting or dimly lit may have no one layer that's plainly new and opaque.
 // But to take the light that the whole run found above it, it has to send back that much more in
 // the recent shots. So their extra echo is added up from the ground.
-import ./bands { Band }
-import ./beam { allowed_errors, cloud_lidar_ratio, loss_per_level }
+import ./beam {
+  allowed_errors, cloud_lidar_ratio, errors_in_light, has_light_under, loss_per_level,
+  thin_layer_light,
+}
 import ./comparison { Pair, least_change, pairs_of }
 import ./hardware { Gate }
-import ./layers { Finding, faint_layer_gates, level_at }
-import ./passing { without_fringes }
+import ./layers { Finding, faint_layer_gates }
 import ./profile { Height }
 import ./segments { Mean }
+import ./spans { Span }
 
-// An opaque cloud lets 0.25% of the light up and back, and the air's own echo can add a third to
-// that. A layer that's shown to leave more than this is thin.
-pub const thin_layer_light = 0.004
-
-// Light, or a fall in it, is looked for up to every height, so noise has many chances.
-pub const errors_in_light = 4.0
-
-// Returns the lowest clear height that the recent shots can't be shown to have lit. `bands` are
-// clear where neither profile has a layer.
+// Returns the lowest clear height that the recent shots can't be shown to have lit.
 pub fn first_unreached(
   findings: [Finding],
-  bands: [Band],
+  spans: [Span],
   joined: [Height],
   recent: [Height],
   gain_error: F64,
 ) -> Int? {
   // This is none from a height that some shot didn't measure, up to the next 300 m of air.
   var light: RecentLight? = RecentLight {}
-  for index, band in bands {
-    pairs = measured_pairs(band, joined, recent) else {
+  for index, span in spans {
+    pairs = measured_pairs(span, joined, recent) else {
       light = none
       continue
     }
 
-    is_air = band.kind == :clear
+    is_air = not span.is_layer
     (overall, mean) = (pairs.map(pair => pair.overall), Pair.mean_of(pairs))
     shows_the_light = is_air and pairs.size >= faint_layer_gates and mean.overall.at_least() > 0.0
     if shows_the_light and light is none { light = RecentLight.measured(mean) }
 
     at_base = light
-    for step, height in joined[band.start..band.end] {
-      at = band.start + step
+    for step, height in joined[span.start..span.end] {
+      at = span.start + step
       if is_air and findings[at] is :clear {
-        // A cloud's dim top can be in the band, but only below the air that it hides.
+        // A cloud's dim top can be in the span, but only below the air that it hides.
         air_above = Mean.of_all(overall.last_items(max(overall.size - step, faint_layer_gates)))
         is_lit = light is some(known) and known.reaches(air_above, gain_error)
         if not is_lit and not has_light_under(recent[at..]) {
-          layer = bands.get(index - 1) else return at
+          layer = spans.get(index - 1) else return at
           is_in_layer = step == 0 or has_faded(at_base, light)
-          return if is_in_layer { without_fringes(layer, findings).0 } else { at }
+          return if is_in_layer { layer.base(findings) } else { at }
         }
       }
 
@@ -64,9 +58,9 @@ pub fn first_unreached(
   none
 }
 
-// Returns none unless every shot measured the whole band.
-fn measured_pairs(band: Band, joined: [Height], recent: [Height]) -> List<Pair>? {
-  (overall, now) = (joined[band.start..band.end], recent[band.start..band.end])
+// Returns none unless every shot measured the whole span.
+fn measured_pairs(span: Span, joined: [Height], recent: [Height]) -> List<Pair>? {
+  (overall, now) = (joined[span.start..span.end], recent[span.start..span.end])
   if overall.any(height => height.reading is not :measured(_)) { return none }
   if now.any(height => height.reading is not :measured(_)) { return none }
   pairs_of(overall, now)
@@ -122,21 +116,4 @@ fn RecentLight.above(self, air: Pair, gain_error: F64) -> RecentLight {
 fn has_faded(below: RecentLight?, above: RecentLight?) -> Bool {
   (some(before), some(after)) = (below, above) else return false
   after.lost - before.lost > errors_in_light * (after.variance - before.variance).sqrt()
-}
-
-// Whether these heights got more light than an opaque cloud leaves. Nothing sends back more of the
-// light that it takes than cloud does. So unlike the level of the air, their total echo can't be
-// made up by a bright layer on an opaque cloud.
-pub fn has_light_under(above: [Height]) -> Bool {
-  var echo: Mean? = none
-  for height in above {
-    point = level_at(height) else continue
-    weighted = point.with_weight(loss_per_level(height.gate, cloud_lidar_ratio))
-    total = echo?.plus(weighted) else weighted
-    error = total.variance_at(total.level()).sqrt()
-    if (total.level() - errors_in_light * error) * total.weight > thin_layer_light { return true }
-    echo = total
-  }
-
-  false
 }

@@ -2,7 +2,7 @@
 //
 // The joined profile counts each shot for the light that it gathered, so it all but leaves out what
 // was seen through a dark filter. But it's a change in the sky that brings such a filter in.
-import ./bands { Band, group }
+import ./bands { group, without_fringes }
 import ./fit { Fit }
 import ./hardware { Filter }
 import ./layers { Finding, classify, faint_layer_gates, level_at }
@@ -94,24 +94,11 @@ fn add_own_layers(edit findings: [Finding], own: [Finding]) {
 
   for band in group(own) {
     if not own[band.start].is_layer() { continue }
-    (start, end) = without_fringes(band, findings)
+    (start, end) = without_fringes(band.start, band.end, findings)
     for at in start..end {
       if not findings[at].is_layer() { findings[at] = own[at] }
     }
   }
-}
-
-// A filter's few photons give rough edges, so an edge that's been found moves by 300 m or not at
-// all.
-pub fn without_fringes(band: Band, findings: [Finding]) -> (Int, Int) {
-  found = findings[band.start..band.end]
-  first = found.find_where(finding => finding.is_layer()) else return (band.start, band.end)
-  last = found.find_last_where(finding => finding.is_layer()) else first
-  (below, above) = (first, found.size - 1 - last)
-  (
-    if below < faint_layer_gates { band.start + below } else { band.start },
-    if above < faint_layer_gates { band.end - above } else { band.end },
-  )
 }
 
 // As in shadows.stet, no part of a band in shadow is left as a clear slot.
