@@ -14,7 +14,8 @@ import ./profile { Height }
 import ./segments { Mean }
 import ./spans { Span }
 
-// Returns the lowest clear height that the recent shots can't be shown to have lit.
+// Returns the lowest clear height that the recent shots can't be shown to have lit, or the base of
+// the layer that took their light.
 pub fn first_unreached(
   findings: [Finding],
   spans: [Span],
@@ -22,37 +23,67 @@ pub fn first_unreached(
   recent: [Height],
   gain_error: F64,
 ) -> Int? {
-  // This is none from a height that some shot didn't measure, up to the next 300 m of air.
-  var light: RecentLight? = RecentLight {}
-  for index, span in spans {
+  lights = follow_light(spans, joined, recent, gain_error)
+  for index, air in spans {
+    if air.is_layer { continue }
+    at = first_in_doubt(air, findings, lights, joined, recent, gain_error) else continue
+    layer = spans.get(index - 1) else return at
+    is_in_layer = at == air.start or has_faded(lights[air.start], lights[at])
+    return if is_in_layer { layer.base(findings) } else { at }
+  }
+
+  none
+}
+
+// Returns the light that reaches each height. It's unknown from a span that some shot didn't
+// measure, up to the next 300 m of air.
+fn follow_light(
+  spans: [Span],
+  joined: [Height],
+  recent: [Height],
+  gain_error: F64,
+) -> List<RecentLight?> {
+  var lights = List<RecentLight?>(), light: RecentLight? = RecentLight {}
+  for span in spans {
     pairs = measured_pairs(span, joined, recent) else {
       light = none
+      lights.grow_to(span.end, none)
       continue
     }
 
-    is_air = not span.is_layer
-    (overall, mean) = (pairs.map(pair => pair.overall), Pair.mean_of(pairs))
-    shows_the_light = is_air and pairs.size >= faint_layer_gates and mean.overall.at_least() > 0.0
+    mean = Pair.mean_of(pairs)
+    shows_the_light =
+      not span.is_layer and pairs.size >= faint_layer_gates and mean.overall.at_least() > 0.0
     if shows_the_light and light is none { light = RecentLight.measured(mean) }
-
-    at_base = light
-    for step, height in joined[span.start..span.end] {
-      at = span.start + step
-      if is_air and findings[at] is :clear {
-        // A cloud's dim top can be in the span, but only below the air that it hides.
-        air_above = Mean.of_all(overall.last_items(max(overall.size - step, faint_layer_gates)))
-        is_lit = light is some(known) and known.reaches(air_above, gain_error)
-        if not is_lit and not has_light_under(recent[at..]) {
-          layer = spans.get(index - 1) else return at
-          is_in_layer = step == 0 or has_faded(at_base, light)
-          return if is_in_layer { layer.base(findings) } else { at }
-        }
-      }
-
-      if edit light is some(known) { known.pass(height.gate, pairs[step]) }
+    for step, pair in pairs {
+      lights.push(light)
+      if edit light is some(known) { known.pass(joined[span.start + step].gate, pair) }
     }
 
     if shows_the_light { light = light?.above(mean, gain_error) }
+  }
+
+  lights
+}
+
+// Returns the lowest clear height in this air where neither the light that's left nor the echoes
+// from higher up rule out an opaque cloud below.
+fn first_in_doubt(
+  air: Span,
+  findings: [Finding],
+  lights: [RecentLight?],
+  joined: [Height],
+  recent: [Height],
+  gain_error: F64,
+) -> Int? {
+  levels = (try measured_pairs(air, joined, recent)).map(pair => pair.overall)
+  for at in air.start..air.end {
+    if findings[at] is not :clear { continue }
+
+    // A cloud's dim top can be in the span, but only below the air that it hides.
+    air_above = Mean.of_all(levels.last_items(max(air.end - at, faint_layer_gates)))
+    is_lit = lights[at] is some(light) and light.reaches(air_above, gain_error)
+    if not is_lit and not has_light_under(recent[at..]) { return at }
   }
 
   none
