@@ -12,16 +12,11 @@ import ./opacity { least_light }
 import ./profile { Height }
 import ./segments { Mean, significance }
 import ./spans { Span }
+import ./survey { Survey }
 
 // Returns the base of the lowest such layer, or the height from which a thinner one could hide it.
-pub fn first_new_cloud(
-  findings: [Finding],
-  spans: [Span],
-  joined: [Height],
-  recent: [Height],
-  gain_error: F64?,
-) -> Int? {
-  var ascent = Ascent { joined, recent, gain_error }
+pub fn first_new_cloud(findings: [Finding], spans: [Span], survey: Survey) -> Int? {
+  var ascent = Ascent { survey }
   for index, air in spans {
     if air.is_layer { continue }
     if spans.get(index - 1) is some(layer)
@@ -37,11 +32,9 @@ pub fn first_new_cloud(
   none
 }
 
-// The two profiles, and what's been learned from the air in them on the way up.
+// What's been learned from the air in the two profiles, on the way up.
 type Ascent {
-  joined: [Height],
-  recent: [Height],
-  gain_error: F64?,  // This is none if there's no fit.
+  survey: read Survey,
   // The recent shots' light.
   beam: Beam = Beam(),
   // That light over the whole run's.
@@ -49,7 +42,7 @@ type Ascent {
 }
 
 fn Ascent.compare(self, start: Int, end: Int) -> Pair? {
-  pairs = pairs_of(@joined[start..end], @recent[start..end])
+  pairs = pairs_of(@survey.joined[start..end], @survey.recent[start..end])
   if pairs.is_empty() { none } else { Pair.matched_mean_of(pairs) }
 }
 
@@ -72,8 +65,8 @@ fn Ascent.may_be_new(self, layer: Span, air_above: Span) -> Bool {
 
   // A clipped height leaves out the shots that would differ, and a steady sky only clips through
   // a chosen filter. With a fit, nothing else keeps a height from being measured.
-  is_measured = @joined[layer.start..layer.end].all(height => height.reading is :measured(_))
-  if @gain_error is not none and not is_measured { return true }
+  is_measured = @survey.joined[layer.start..layer.end].all(height => height.reading is :measured(_))
+  if @survey.fit is not none and not is_measured { return true }
 
   // Behind one new layer and its filter, the shots can be too dim to show that another is new.
   @dimming < 1.0
@@ -84,19 +77,19 @@ fn Ascent.may_be_new(self, layer: Span, air_above: Span) -> Bool {
 fn Ascent.is_thin(self, layer: Span, air_above: Span) -> Bool {
   top = @end_of_tail(air_above)
   @light_past(layer.start, top, ash_lidar_ratio) > thin_layer_light
-    or has_light_under(@recent[top..])
+    or has_light_under(@survey.recent[top..])
 }
 
 fn Ascent.light_past(self, start: Int, end: Int, lidar_ratio: F64) -> F64 {
   var past = copy @beam
-  past.pass_through(@recent[start..end], lidar_ratio)
-  past.least_light(@gain_error else 0.0)
+  past.pass_through(@survey.recent[start..end], lidar_ratio)
+  past.least_light(@survey.gain_error())
 }
 
 // A cloud's last photons are too few to be found as a layer. But they outshine any clean air, or if
 // the cloud is deep, they fade. Returns how far up the band above it still does either, on average.
 fn Ascent.end_of_tail(self, air: Span) -> Int {
-  levels = @recent[air.start..air.end].map(height => level_at(height))
+  levels = @survey.recent[air.start..air.end].map(height => level_at(height))
   for gates in reverse 1..=levels.size {
     echo = Mean.of_all(levels[..gates].filter_map(point => point))
     rest = Mean.of_all(levels[gates..].filter_map(point => point))
@@ -111,7 +104,8 @@ fn Ascent.end_of_tail(self, air: Span) -> Int {
 fn Ascent.first_blind(self, air: Span) -> Int? {
   if @dimming >= 1.0 { return none }
   light = @dimming * (try @compare(air.start, air.end)).overall.level()
-  air.start + try @recent[air.start..air.end].find_where(height => could_hide_cloud(height, light))
+  air.start
+    + try @survey.recent[air.start..air.end].find_where(height => could_hide_cloud(height, light))
 }
 
 // Whether an opaque cloud's echo, spread over 300 m, could be lost in the noise at this height.

@@ -4,13 +4,12 @@
 // arrivals.stet finds a layer that's plainly new and may be opaque, and overcast.stet finds cloud
 // that's too deep, too scattered or too dimly lit to show as one.
 import ./arrivals { first_new_cloud }
-import ./fit { Fit }
 import ./hardware { background_gates, echo_gates }
 import ./layers { Finding, classify }
 import ./opacity { hide_from, hide_unlit, is_clear_only_in_light, only_hides_air }
 import ./overcast { first_unreached }
-import ./profile { Height }
 import ./spans { spans_of }
+import ./survey { Survey }
 import ./tally { Tally }
 
 // Nothing is clear at or above a height that overwhelmed the darkest filter, which stops the laser.
@@ -23,25 +22,18 @@ pub spec fn is_clear_only_under_glare(findings: [Finding], tally: Tally) -> Bool
 }
 
 // Returns the findings with nothing clear above a layer that blocked the beam as the run ended.
-pub fn hide_blocked(
-  findings: [Finding],
-  joined: [Height],
-  tally: Tally,
-  fit: Fit?,
-) -> List<Finding> {
-  require findings.size == echo_gates and joined.size == echo_gates
+pub fn hide_blocked(findings: [Finding], survey: Survey) -> List<Finding> {
+  require findings.size == echo_gates and survey.joined.size == echo_gates
 
   claim only_hides_air(findings, result)
-  claim is_clear_only_under_glare(result, tally)
-  claim is_clear_only_in_light(result, joined)
+  claim is_clear_only_under_glare(result, survey.tally)
+  claim is_clear_only_in_light(result, survey.joined)
 
   // Only a layer in nearly full light can stop the laser, so no opaque cloud is under that one.
-  ceiling = first_glare(tally)
-    else first_blocked(findings, joined, profile.recent(tally, fit?.gain), fit)
-    else echo_gates
+  ceiling = first_glare(survey.tally) else first_blocked(findings, survey) else echo_gates
 
   // The ceiling can cut a band, and then what's left has to have light by itself.
-  hide_unlit(hide_from(findings, ceiling), joined)
+  hide_unlit(hide_from(findings, ceiling), survey)
 }
 
 fn first_glare(tally: Tally) -> Int? {
@@ -53,12 +45,9 @@ fn first_glare(tally: Tally) -> Int? {
 }
 
 // Returns the height from which a cloud that has arrived may have blocked the recent shots.
-fn first_blocked(findings: [Finding], joined: [Height], recent: [Height], fit: Fit?) -> Int? {
-  spans = spans_of(findings, classify(recent))
-  ceilings = [
-    first_new_cloud(findings, spans, joined, recent, fit?.gain_error()),
-    first_unreached(findings, spans, joined, recent, fit?.gain_error() else 0.0),
-  ]
+fn first_blocked(findings: [Finding], survey: Survey) -> Int? {
+  spans = spans_of(findings, classify(survey.recent))
+  ceilings = [first_new_cloud(findings, spans, survey), first_unreached(findings, spans, survey)]
 
   ceilings.filter_map(ceiling => ceiling).min()
 }

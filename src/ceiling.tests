@@ -1,6 +1,6 @@
-import ./fit { best_fit }
 import ./hardware { Filter }
 import ./helpers { observe }
+import ./profile
 import ./simulator/instrument { Percent }
 
 // Returns the height in meters from which the recent shots hide the air.
@@ -11,10 +11,8 @@ fn ceiling_for(
   stalls: Percent = 1,
   chosen: Filter? = none,
 ) -> Int? {
-  tally = observe(sky, shots, seed, stalls, chosen)
-  fit = best_fit(tally)
-  joined = profile.join(tally, fit?.gain)
-  30 * try first_blocked(classify(joined), joined, profile.recent(tally, fit?.gain), fit)
+  survey = Survey(observe(sky, shots, seed, stalls, chosen))
+  30 * try first_blocked(classify(survey.joined), survey)
 }
 
 const recently = "shots 1001..2000"
@@ -97,10 +95,10 @@ test "air is hidden where a chosen filter leaves too little light to show a new 
   // A thousand unfiltered shots stand for a run that's 216 times as long, and sees to the top.
   sky = "daylight 1\nash 1500..2700 depth 1.5"
   (long, short) = (observe(sky, 1000, chosen: :open), observe(sky, 1000, chosen: :dark))
-  fit = best_fit(long)
-  (joined, recent) = (profile.join(long, fit?.gain), profile.join(short, fit?.gain))
-  findings = classify(joined).map(finding => if finding.is_layer() { finding } else { :clear })
-  expect first_blocked(findings, joined, recent, fit) is some(at) and at > 6000 / 30
+  var survey = Survey(long)
+  survey.recent = profile.join(short, survey.fit?.gain)
+  findings = classify(survey.joined).map(found => if found.is_layer() { found } else { :clear })
+  expect first_blocked(findings, survey) is some(at) and at > 6000 / 30
 }
 
 test "steady ash isn't taken for lost light because a new cloud has dimmed it" {

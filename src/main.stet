@@ -16,6 +16,7 @@ import ./report
 import ./shadows
 import ./simulator/instrument { Instrument, Percent }
 import ./simulator/sky
+import ./survey { Survey }
 import ./tally { Tally }
 
 // The laser numbers its shots in 32 bits. An option that's a u32 would be refused with the range
@@ -80,19 +81,17 @@ fn profile_of(tally: Tally) -> List<profile.Height> {
 data Report { text: Text, findings: List<layers.Finding> }
 
 fn report_on(tally: Tally, ending: Ending, chosen: Filter?) -> Report {
-  best_fit = fit.best_fit(tally)
-  heights = profile.join(tally, best_fit?.gain)
-  found = passing.add_layers(layers.classify(heights), heights, tally, best_fit)
-  gain_error = best_fit?.gain_error() else 0.0
-  shaded = shadows.mark(found, heights, gain_error)
-  var trusted = opacity.hide_doubtful(shaded, heights, gain_error)
-  if chosen is not none and best_fit is none { trusted = opacity.hide_unproven(trusted, heights) }
-  lit = opacity.hide_unlit(trusted, heights)
-  unblocked = ceiling.hide_blocked(lit, heights, tally, best_fit)
-  current = plumes.shade(unblocked, heights, profile.recent(tally, best_fit?.gain), gain_error)
-  findings = shadows.mark_above_layers(current, heights)
-  proof opacity.whole_bands_keep_light(current, findings, heights)
-  text = report.run_summary(tally, best_fit, ending) + "\n" + report.layer_table(findings)
+  survey = Survey(tally)
+  found = passing.add_layers(layers.classify(survey.joined), survey)
+  shaded = shadows.mark(found, survey)
+  var trusted = opacity.hide_doubtful(shaded, survey)
+  if chosen is not none and survey.fit is none { trusted = opacity.hide_unproven(trusted, survey) }
+  lit = opacity.hide_unlit(trusted, survey)
+  unblocked = ceiling.hide_blocked(lit, survey)
+  current = plumes.shade(unblocked, survey)
+  findings = shadows.mark_above_layers(current, survey)
+  proof opacity.whole_bands_keep_light(current, findings, survey.joined)
+  text = report.run_summary(tally, survey.fit, ending) + "\n" + report.layer_table(findings)
   Report { text, findings }
 }
 
@@ -173,7 +172,7 @@ fn main() -> u8 {
 
   // That profile is the one that's printed, or searched for layers.
   claim before report.csv_rows(_, printed) { is_the_joined_profile(printed) }
-  claim before passing.add_layers(found, _, _, _) {
+  claim before passing.add_layers(found, _) {
     last layers.classify(searched) returned findings
       and is_the_joined_profile(searched)
       and identical(found, findings)

@@ -9,6 +9,7 @@ import ./hardware { gate_meters }
 import ./layers { Finding, level_at }
 import ./profile { Height }
 import ./segments { Mean }
+import ./survey { Survey }
 
 // A cloud is opaque from an optical depth of 3, which lets 0.25% of the light up and back. This is
 // ten times that, because ash that lies on the cloud makes the air there look better lit.
@@ -78,18 +79,18 @@ pub spec fn only_hides_air(before: [Finding], after: [Finding]) -> Bool {
   }
 }
 
-// Returns the findings for these heights, with nothing clear from where the beam is spent.
-pub fn hide_unlit(findings: [Finding], heights: [Height]) -> List<Finding> {
-  require findings.size == heights.size
+// Returns the findings with nothing clear from where the beam is spent.
+pub fn hide_unlit(findings: [Finding], survey: Survey) -> List<Finding> {
+  require findings.size == survey.joined.size
 
   claim only_hides_air(findings, result)
 
   // Whatever was found, all the air that's left clear has light.
-  claim is_clear_only_in_light(result, heights)
+  claim is_clear_only_in_light(result, survey.joined)
 
   // Nor is anything clear above air that hasn't.
   claim every start: Int, end: Int {
-    if is_clear_but_dark(findings, heights, start, end) {
+    if is_clear_but_dark(findings, survey.joined, start, end) {
       every at in start..result.size { result[at] is not :clear }
     }
   }
@@ -97,12 +98,12 @@ pub fn hide_unlit(findings: [Finding], heights: [Height]) -> List<Finding> {
   // Air is only hidden if there's such a stretch below it, or in its own band.
   claim every at in 0..findings.size {
     identical(result[at], findings[at]) or any start: Int, end: Int {
-      is_clear_but_dark(findings, heights, start, end)
+      is_clear_but_dark(findings, survey.joined, start, end)
         and every between in at..start { findings[between] is :clear }
     }
   }
 
-  hide_from(findings, first_unlit(findings, heights))
+  hide_from(findings, first_unlit(findings, survey.joined))
 }
 
 pub inline fn hide_from(findings: [Finding], ceiling: Int) -> List<Finding> {
@@ -171,21 +172,21 @@ fn is_lit(stretch: [Height], has_cloud_under_it: Bool) -> Bool {
 
 // A bright layer on an opaque cloud can return the same echo as clean air above a thinner one. But
 // only an opaque cloud sends back all that a cloud can. Returns the findings with nothing clear
-// from the first band that could be such a layer. `gain_error` is as in shadows.stet.
-pub fn hide_doubtful(findings: [Finding], heights: [Height], gain_error: F64) -> List<Finding> {
-  require findings.size == heights.size
+// from the first band that could be such a layer.
+pub fn hide_doubtful(findings: [Finding], survey: Survey) -> List<Finding> {
+  require findings.size == survey.joined.size
   claim only_hides_air(findings, result)
 
-  hide_from(findings, first_doubtful(findings, heights, gain_error))
+  hide_from(findings, first_doubtful(findings, survey))
 }
 
-fn first_doubtful(findings: [Finding], heights: [Height], gain_error: F64) -> Int {
-  require findings.size == heights.size
+fn first_doubtful(findings: [Finding], survey: Survey) -> Int {
+  require findings.size == survey.joined.size
   claim 0 <= result <= findings.size
 
   var beam = Beam()
   for band in group(findings) {
-    stretch = heights[band.start..band.end]
+    stretch = survey.joined[band.start..band.end]
     if findings[band.start].is_layer() {
       // A filtered echo leaves out the shots that went through the gaps in a passing cloud.
       beam.pass_through(
@@ -194,7 +195,7 @@ fn first_doubtful(findings: [Finding], heights: [Height], gain_error: F64) -> In
       )
     } else if band.kind == :clear {
       echo = Mean.of_all(stretch.filter_map(height => level_at(height)))
-      is_in_doubt = beam.least_light(gain_error) <= least_light
+      is_in_doubt = beam.least_light(survey.gain_error()) <= least_light
       if is_in_doubt and echo.level() <= least_light_in_doubt { return band.start }
       beam.measure(echo)
     }
@@ -211,11 +212,11 @@ fn touches_a_layer(band: Band, findings: [Finding]) -> Bool {
 // With no fit, a light filter leaves much of a cloud unmeasured, and the few dim gates at its top
 // can pass for air. Returns the findings with nothing clear from the first height that not every
 // shot measured, and that has no well lit air above it.
-pub fn hide_unproven(findings: [Finding], heights: [Height]) -> List<Finding> {
-  require findings.size == heights.size
+pub fn hide_unproven(findings: [Finding], survey: Survey) -> List<Finding> {
+  require findings.size == survey.joined.size
   claim only_hides_air(findings, result)
 
-  hide_from(findings, first_unproven(findings, heights))
+  hide_from(findings, first_unproven(findings, survey.joined))
 }
 
 fn first_unproven(findings: [Finding], heights: [Height]) -> Int {

@@ -1,13 +1,10 @@
-import ./fit { best_fit }
 import ./helpers { observe }
 import ./layers { classify }
-import ./profile { join }
 
 // Returns the kind of each band, from the ground up.
 fn kinds_for(sky: Str, shots: u32 = 3000, seed: Int = 1) -> Text {
-  tally = observe(sky, shots, seed)
-  heights = join(tally, best_fit(tally)?.gain)
-  group(hide_unlit(classify(heights), heights)).map(band => band.kind.name).join(" ")
+  survey = Survey(observe(sky, shots, seed))
+  group(hide_unlit(classify(survey.joined), survey)).map(band => band.kind.name).join(" ")
 }
 
 test "air above a barely opaque cloud is unseen, though its echo is well above the noise" {
@@ -42,11 +39,9 @@ test "a layer that shows through an opaque cloud is still reported" {
 }
 
 fn is_doubted(sky: Str, shots: u32 = 3000) -> Bool {
-  tally = observe(sky, shots)
-  fit = best_fit(tally)
-  heights = join(tally, fit?.gain)
-  findings = classify(heights)
-  hide_doubtful(findings, heights, fit?.gain_error() else 0.0) != findings
+  survey = Survey(observe(sky, shots))
+  findings = classify(survey.joined)
+  hide_doubtful(findings, survey) != findings
 }
 
 test "a cloud's own echo tells an opaque one from a thinner one" {

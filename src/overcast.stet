@@ -10,23 +10,17 @@ import ./beam {
 import ./comparison { Pair, least_change, pairs_of }
 import ./hardware { Gate }
 import ./layers { Finding, faint_layer_gates }
-import ./profile { Height }
 import ./segments { Mean }
 import ./spans { Span }
+import ./survey { Survey }
 
 // Returns the lowest clear height that the recent shots can't be shown to have lit, or the base of
 // the layer that took their light.
-pub fn first_unreached(
-  findings: [Finding],
-  spans: [Span],
-  joined: [Height],
-  recent: [Height],
-  gain_error: F64,
-) -> Int? {
-  lights = follow_light(spans, joined, recent, gain_error)
+pub fn first_unreached(findings: [Finding], spans: [Span], survey: Survey) -> Int? {
+  lights = follow_light(spans, survey)
   for index, air in spans {
     if air.is_layer { continue }
-    at = first_in_doubt(air, findings, lights, joined, recent, gain_error) else continue
+    at = first_in_doubt(air, findings, lights, survey) else continue
     layer = spans.get(index - 1) else return at
     is_in_layer = at == air.start or has_faded(lights[air.start], lights[at])
     return if is_in_layer { layer.base(findings) } else { at }
@@ -37,15 +31,10 @@ pub fn first_unreached(
 
 // Returns the light that reaches each height. It's unknown from a span that some shot didn't
 // measure, up to the next 300 m of air.
-fn follow_light(
-  spans: [Span],
-  joined: [Height],
-  recent: [Height],
-  gain_error: F64,
-) -> List<RecentLight?> {
+fn follow_light(spans: [Span], survey: Survey) -> List<RecentLight?> {
   var lights = List<RecentLight?>(), light: RecentLight? = RecentLight {}
   for span in spans {
-    pairs = measured_pairs(span, joined, recent) else {
+    pairs = measured_pairs(span, survey) else {
       light = none
       lights.grow_to(span.end, none)
       continue
@@ -57,10 +46,10 @@ fn follow_light(
     if shows_the_light and light is none { light = RecentLight.measured(mean) }
     for step, pair in pairs {
       lights.push(light)
-      if edit light is some(known) { known.pass(joined[span.start + step].gate, pair) }
+      if edit light is some(known) { known.pass(survey.joined[span.start + step].gate, pair) }
     }
 
-    if shows_the_light { light = light?.above(mean, gain_error) }
+    if shows_the_light { light = light?.above(mean, survey.gain_error()) }
   }
 
   lights
@@ -68,30 +57,23 @@ fn follow_light(
 
 // Returns the lowest clear height in this air where neither the light that's left nor the echoes
 // from higher up rule out an opaque cloud below.
-fn first_in_doubt(
-  air: Span,
-  findings: [Finding],
-  lights: [RecentLight?],
-  joined: [Height],
-  recent: [Height],
-  gain_error: F64,
-) -> Int? {
-  levels = (try measured_pairs(air, joined, recent)).map(pair => pair.overall)
+fn first_in_doubt(air: Span, findings: [Finding], lights: [RecentLight?], survey: Survey) -> Int? {
+  levels = (try measured_pairs(air, survey)).map(pair => pair.overall)
   for at in air.start..air.end {
     if findings[at] is not :clear { continue }
 
     // A cloud's dim top can be in the span, but only below the air that it hides.
     air_above = Mean.of_all(levels.last_items(max(air.end - at, faint_layer_gates)))
-    is_lit = lights[at] is some(light) and light.reaches(air_above, gain_error)
-    if not is_lit and not has_light_under(recent[at..]) { return at }
+    is_lit = lights[at] is some(light) and light.reaches(air_above, survey.gain_error())
+    if not is_lit and not has_light_under(survey.recent[at..]) { return at }
   }
 
   none
 }
 
 // Returns none unless every shot measured the whole span.
-fn measured_pairs(span: Span, joined: [Height], recent: [Height]) -> List<Pair>? {
-  (overall, now) = (joined[span.start..span.end], recent[span.start..span.end])
+fn measured_pairs(span: Span, survey: Survey) -> List<Pair>? {
+  (overall, now) = (survey.joined[span.start..span.end], survey.recent[span.start..span.end])
   if overall.any(height => height.reading is not :measured(_)) { return none }
   if now.any(height => height.reading is not :measured(_)) { return none }
   pairs_of(overall, now)

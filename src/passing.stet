@@ -3,12 +3,12 @@
 // The joined profile counts each shot for the light that it gathered, so it all but leaves out what
 // was seen through a dark filter. But it's a change in the sky that brings such a filter in.
 import ./bands { group, without_fringes }
-import ./fit { Fit }
 import ./hardware { Filter }
 import ./layers { Finding, classify, faint_layer_gates, level_at }
 import ./profile { Height }
 import ./segments { Mean, significance, tolerance }
 import ./shadows
+import ./survey { Survey }
 import ./tally { Tally }
 
 // A layer that was found stays as it is, and no air becomes clear.
@@ -20,17 +20,17 @@ spec fn is_no_clearer(before: [Finding], after: [Finding]) -> Bool {
 
 // Returns the joined profile's findings, with the layers and shadows that each filter saw by
 // itself.
-pub fn add_layers(findings: [Finding], joined: [Height], tally: Tally, fit: Fit?) -> List<Finding> {
-  require findings.size == joined.size
+pub fn add_layers(findings: [Finding], survey: Survey) -> List<Finding> {
+  require findings.size == survey.joined.size
   claim is_no_clearer(findings, result)
 
   var all_found = copy findings
-  for filter in most_light_first(tally) {
-    own = profile.through(tally, filter, fit?.gain)
+  for filter in most_light_first(survey.tally) {
+    own = profile.through(survey.tally, filter, survey.fit?.gain)
 
     // For the same sky, the joined profile has less noise and truer edges.
-    if not shows_another_sky(own, joined) { continue }
-    own_findings = shadows.mark(classify(own), own, fit?.gain_error() else 0.0)
+    if not shows_another_sky(own, survey.joined) { continue }
+    own_findings = shadows.mark_in(classify(own), own, survey.gain_error())
     add_own_layers(edit all_found, without_dark_joins(own_findings, own, all_found))
     add_own_shadows(edit all_found, own_findings)
   }

@@ -12,6 +12,7 @@ import ./opacity { hide_unlit, is_clear_only_in_light }
 import ./profile { Height }
 import ./segments { Mean, find_segments }
 import ./shadows { may_hold_thin_ash, outshines_clean_air, thin_ash_gates }
+import ./survey { Survey }
 
 // No layer is hidden or changed, and no air becomes clear.
 pub spec fn only_doubts_air(before: [Finding], after: [Finding]) -> Bool {
@@ -20,39 +21,28 @@ pub spec fn only_doubts_air(before: [Finding], after: [Finding]) -> Bool {
   }
 }
 
-// Returns the findings with each gap marked that could be ash. `gain_error` is as in shadows.stet.
-pub fn shade(
-  findings: [Finding],
-  joined: [Height],
-  recent: [Height],
-  gain_error: F64,
-) -> List<Finding> {
-  require findings.size == joined.size
+// Returns the findings with each gap marked that could be ash.
+pub fn shade(findings: [Finding], survey: Survey) -> List<Finding> {
+  require findings.size == survey.joined.size
   claim only_doubts_air(findings, result)
-  claim is_clear_only_in_light(result, joined)
+  claim is_clear_only_in_light(result, survey.joined)
 
   var shaded = copy findings
   for band in group(findings) {
     if band.kind != :clear or band.end - band.start < thin_ash_gates { continue }
-    (start, end) = suspect_part(band, findings, joined, recent, gain_error) else continue
+    (start, end) = suspect_part(band, findings, survey) else continue
     for at in max(band.start, start)..min(band.end, end) { shaded[at] = :shadowed }
   }
 
   // A plume can end inside a band, and then what's left has to have light by itself.
-  hide_unlit(shaded, joined)
+  hide_unlit(shaded, survey)
 }
 
 // Returns the heights of the plume, if this clear band could be ash inside it.
-fn suspect_part(
-  band: Band,
-  findings: [Finding],
-  joined: [Height],
-  recent: [Height],
-  gain_error: F64,
-) -> (Int, Int)? {
-  var is_unsettled = has_ash_changed(findings[..band.end], joined, recent)
+fn suspect_part(band: Band, findings: [Finding], survey: Survey) -> (Int, Int)? {
+  var is_unsettled = has_ash_changed(findings[..band.end], survey)
   if is_in_plume_above_cloud(band, findings) {
-    match could_be_ash(findings[..band.start], joined[..band.end], gain_error) {
+    match could_be_ash(findings[..band.start], survey.joined[..band.end], survey.gain_error()) {
       some(true) => return (band.start, band.end)
       some(false) => {}
       none => is_unsettled = true
@@ -60,10 +50,13 @@ fn suspect_part(
   }
 
   if not is_unsettled { return none }
-  plume = Plume(findings, recent)
+  plume = Plume(findings, survey.recent)
   (start, end) = (max(band.start, plume.gaps_start), min(band.end, plume.gaps_end))
   if end - start < thin_ash_gates { return none }
-  if could_be_ash(findings[..start], recent[..end], gain_error) == false { return none }
+  if could_be_ash(findings[..start], survey.recent[..end], survey.gain_error()) == false {
+    return none
+  }
+
   (plume.base, plume.top)
 }
 
@@ -128,12 +121,12 @@ fn pass_through_cloud_under_ash(edit beam: Beam, stretch: [Height]) {
 
 // Whether the profiles differ by more than cloud explains. A cloud that comes or goes scales every
 // echo above it, and the whole run then judges a gap as well as a steady sky's would.
-fn has_ash_changed(findings: [Finding], joined: [Height], recent: [Height]) -> Bool {
+fn has_ash_changed(findings: [Finding], survey: Survey) -> Bool {
   var start = 0
   for piece in findings.chunks_by(finding => finding is :cloud) {
     end = start + piece.size
     if piece[0] is not :cloud
-        and differ_in_shape(pairs_of(joined[start..end], recent[start..end])) {
+        and differ_in_shape(pairs_of(survey.joined[start..end], survey.recent[start..end])) {
       return true
     }
 

@@ -1,13 +1,10 @@
-import ./fit { best_fit }
 import ./helpers { observe }
 import ./layers { classify }
 
 // Returns the kind of each band from the ground to the top of the plume.
 fn kinds_for(sky: Str, shots: u32 = 2000) -> Text {
-  tally = observe(sky, shots)
-  fit = best_fit(tally)
-  (joined, recent) = (profile.join(tally, fit?.gain), profile.recent(tally, fit?.gain))
-  findings = shade(classify(joined), joined, recent, fit?.gain_error() else 0.0)
+  survey = Survey(observe(sky, shots))
+  findings = shade(classify(survey.joined), survey)
   group(findings[..4200 / 30]).map(band => band.kind.name).join(" ")
 }
 
@@ -53,9 +50,8 @@ test "a plume that the whole run misses is in shadow from its base to its top, i
     ("ash 2400..4200 depth 0.1", "21000"),
   )
 
-  (empty, late) = (observe("", 1000), observe(sky, 1000))
-  gain = best_fit(empty)?.gain
-  findings = List.filled(700, Finding.clear)
-  shaded = shade(findings, profile.join(empty, gain), profile.join(late, gain), 0.0)
+  empty = Survey(observe("", 1000))
+  late = profile.join(observe(sky, 1000), empty.fit?.gain)
+  shaded = shade(List.filled(700, Finding.clear), Survey { ..empty, fit: none, recent: late })
   expect group(shaded).map(band => "{30 * band.end}").join(" ") == expected
 }

@@ -8,6 +8,7 @@ import ./hardware { gate_meters }
 import ./layers { Finding, level_at }
 import ./profile { Height }
 import ./segments { Mean }
+import ./survey { Survey }
 
 // A band with this multiple of clean air's echo isn't called clear.
 const suspect_brightness = 1.5
@@ -20,9 +21,13 @@ spec fn has_layers_around(findings: [Finding], at: Int) -> Bool {
     and (any above in at + 1..findings.size { findings[above] is :faint_layer(_) | :cloud })
 }
 
-// Returns the findings for these heights, with each band marked that could be dimmed ash.
-// `gain_error` is the fit's, or 0 if no height was taken from the analog channel.
-pub fn mark(findings: [Finding], heights: [Height], gain_error: F64) -> List<Finding> {
+// Returns the findings with each band marked that could be dimmed ash.
+pub inline fn mark(findings: [Finding], survey: Survey) -> List<Finding> {
+  mark_in(findings, survey.joined, survey.gain_error())
+}
+
+// Does the same for any profile, such as one filter's own.
+pub fn mark_in(findings: [Finding], heights: [Height], gain_error: F64) -> List<Finding> {
   require findings.size == heights.size
 
   // Only a clear height between two layers changes, and only to be in shadow.
@@ -68,8 +73,8 @@ spec fn is_under_unseen_sky(findings: [Finding], at: Int) -> Bool {
 // Dense ash can also hide the top of thin ash that lies on it. Returns the findings with each band
 // marked that could be such ash. It comes last, so that air that's unseen anyway stays plain
 // unseen.
-pub fn mark_above_layers(findings: [Finding], heights: [Height]) -> List<Finding> {
-  require findings.size == heights.size
+pub fn mark_above_layers(findings: [Finding], survey: Survey) -> List<Finding> {
+  require findings.size == survey.joined.size
 
   claim result.size == findings.size
   claim every at in 0..findings.size {
@@ -84,7 +89,7 @@ pub fn mark_above_layers(findings: [Finding], heights: [Height]) -> List<Finding
   var past_layers = Beam()
   var marked = copy findings
   for band in group(findings) {
-    stretch = heights[band.start..band.end]
+    stretch = survey.joined[band.start..band.end]
     if band.kind == :faint_layer { past_layers.pass_through(stretch, ash_lidar_ratio) }
     if band.kind != :clear or not is_above_layers(band, findings) { continue }
     if band.end >= reported_gates or findings.get(band.end) is not some(:unseen) { continue }

@@ -1,14 +1,10 @@
-import ./fit { best_fit }
 import ./helpers { observe }
 import ./layers { classify }
-import ./profile { join }
 
 // Returns the kind of each band, from the ground up.
 fn kinds_for(sky: Str, shots: u32 = 1000, seed: Int = 1) -> Text {
-  tally = observe(sky, shots, seed)
-  fit = best_fit(tally)
-  heights = join(tally, fit?.gain)
-  findings = mark(classify(heights), heights, fit?.gain_error() else 0.0)
+  survey = Survey(observe(sky, shots, seed))
+  findings = mark(classify(survey.joined), survey)
   group(findings).map(band => band.kind.name).join(" ")
 }
 
@@ -72,14 +68,13 @@ test "heights that a short run couldn't measure may have dimmed the beam" {
 // Returns the kind of each band, for a sky whose air is supposed to be clear up to `ceiling`
 // meters.
 fn kinds_up_to(ceiling: Int, sky: Str) -> Text {
-  tally = observe(sky, 1000)
-  heights = join(tally, best_fit(tally)?.gain)
-  var findings = classify(heights)
+  survey = Survey(observe(sky, 1000))
+  var findings = classify(survey.joined)
   for at in 4200 / gate_meters..findings.size {
     findings[at] = if at < ceiling / gate_meters { :clear } else { :unseen }
   }
 
-  group(mark_above_layers(findings, heights)).map(band => band.kind.name).join(" ")
+  group(mark_above_layers(findings, survey)).map(band => band.kind.name).join(" ")
 }
 
 test "above the highest layer, a band that's clear to 18 km stays clear" {
