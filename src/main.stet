@@ -1,6 +1,7 @@
 // ash-lidar [SKY] [--shots N] [--seed N] [--stalls PERCENT] [--every N] [--filter N] [--profile]
 import cli
 import io
+import ./analysis
 import ./ceiling
 import ./driver { Ending }
 import ./fit
@@ -13,7 +14,6 @@ import ./periods
 import ./plumes
 import ./profile
 import ./report
-import ./shadows
 import ./simulator/instrument { Instrument, Percent }
 import ./simulator/sky
 import ./survey { Survey }
@@ -82,15 +82,7 @@ data Report { text: Text, findings: List<layers.Finding> }
 
 fn report_on(tally: Tally, ending: Ending, chosen: Filter?) -> Report {
   survey = Survey(tally)
-  found = passing.add_layers(layers.classify(survey.joined), survey)
-  shaded = shadows.mark(found, survey)
-  var trusted = opacity.hide_doubtful(shaded, survey)
-  if chosen is not none and survey.fit is none { trusted = opacity.hide_unproven(trusted, survey) }
-  lit = opacity.hide_unlit(trusted, survey)
-  unblocked = ceiling.hide_blocked(lit, survey)
-  current = plumes.shade(unblocked, survey)
-  findings = shadows.mark_above_layers(current, survey)
-  proof opacity.whole_bands_keep_light(current, findings, survey.joined)
+  findings = analysis.findings_of(survey, chosen)
   text = report.run_summary(tally, survey.fit, ending) + "\n" + report.layer_table(findings)
   Report { text, findings }
 }

@@ -1,7 +1,6 @@
 // Finds the gaps in a plume that only look clear because of cloud below, or of earlier shots.
 //
-// shadows.stet takes cloud to dim nothing, and judges the mean of the whole run. These tests come
-// after those for light, so that air that's unseen anyway stays plain unseen.
+// shadows.stet misses those, since it takes cloud to dim nothing, and judges the whole run's mean.
 import ./air
 import ./bands { Band, group }
 import ./beam { Beam, ash_lidar_ratio, cloud_lidar_ratio }

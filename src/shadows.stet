@@ -71,8 +71,7 @@ spec fn is_under_unseen_sky(findings: [Finding], at: Int) -> Bool {
 }
 
 // Dense ash can also hide the top of thin ash that lies on it. Returns the findings with each band
-// marked that could be such ash. It comes last, so that air that's unseen anyway stays plain
-// unseen.
+// marked that could be such ash.
 pub fn mark_above_layers(findings: [Finding], survey: Survey) -> List<Finding> {
   require findings.size == survey.joined.size
 
