@@ -37,26 +37,30 @@ pub fn shade(findings: [Finding], survey: Survey) -> List<Finding> {
   hide_unlit(shaded, survey)
 }
 
-// Returns the heights of the plume, if this clear band could be ash inside it.
+// Returns the heights that this clear band puts in shadow, if it could be ash inside a plume.
 fn suspect_part(band: Band, findings: [Finding], survey: Survey) -> (Int, Int)? {
-  var is_unsettled = has_ash_changed(findings[..band.end], survey)
-  if is_in_plume_above_cloud(band, findings) {
-    match could_be_ash(findings[..band.start], survey.joined[..band.end], survey.gain_error()) {
-      some(true) => return (band.start, band.end)
-      some(false) => {}
-      none => is_unsettled = true
-    }
+  match judge_by_whole_run(band, findings, survey) {
+    :could_be_ash => (band.start, band.end)
+    :clean if not has_ash_changed(findings[..band.end], survey) => none
+    :clean | :light_unknown => suspect_in_recent_shots(band, findings, survey)
   }
+}
 
-  if not is_unsettled { return none }
+fn judge_by_whole_run(band: Band, findings: [Finding], survey: Survey) -> Verdict {
+  // Any other band is judged by shadows.stet.
+  if not is_in_plume_above_cloud(band, findings) { return :clean }
+  judge_gap(findings[..band.start], survey.joined[..band.end], survey.gain_error())
+}
+
+// Returns the heights of the whole plume, unless the recent shots show that its gap here is clean.
+fn suspect_in_recent_shots(band: Band, findings: [Finding], survey: Survey) -> (Int, Int)? {
   plume = Plume(findings, survey.recent)
-  (start, end) = (max(band.start, plume.gaps_start), min(band.end, plume.gaps_end))
+  (start, end) = (max(band.start, plume.lowest.top), min(band.end, plume.highest.base))
   if end - start < thin_ash_gates { return none }
-  if could_be_ash(findings[..start], survey.recent[..end], survey.gain_error()) == false {
-    return none
+  match judge_gap(findings[..start], survey.recent[..end], survey.gain_error()) {
+    :clean => none
+    :could_be_ash | :light_unknown => (plume.lowest.base, plume.highest.top)
   }
-
-  (plume.base, plume.top)
 }
 
 fn is_in_plume_above_cloud(band: Band, findings: [Finding]) -> Bool {
@@ -66,14 +70,16 @@ fn is_in_plume_above_cloud(band: Band, findings: [Finding]) -> Bool {
     and findings[band.end..].any(finding => finding.is_layer())
 }
 
-// Judges the heights that are above those with findings. Returns none if their light is unknown.
-fn could_be_ash(below: [Finding], heights: [Height], gain_error: F64) -> Bool? {
-  var beam = try beam_past(below, heights)
+type Verdict = clean | could_be_ash | light_unknown
+
+// Judges the heights that are above those with findings.
+fn judge_gap(below: [Finding], heights: [Height], gain_error: F64) -> Verdict {
+  var beam = beam_past(below, heights) else return :light_unknown
   gap = heights[below.size..]
   points = gap.filter_map(height => level_at(height))
-  if outshines_clean_air(points, beam.light) { return true }
+  if outshines_clean_air(points, beam.light) { return :could_be_ash }
   beam.pass_through(gap, ash_lidar_ratio)
-  may_hold_thin_ash(points, beam.least_light(gain_error))
+  if may_hold_thin_ash(points, beam.least_light(gain_error)) { :could_be_ash } else { :clean }
 }
 
 // Supposes that all but cloud is ash. Returns none if a cloud wasn't measured by every shot, and
@@ -145,37 +151,70 @@ fn differ_in_shape(pairs: [Pair]) -> Bool {
   false
 }
 
-// It goes from the lowest faint layer to the highest layer, and any gaps are between those two.
-data Plume { base: Int, gaps_start: Int, gaps_end: Int, top: Int }
+// Any gaps are between its lowest faint layer and its highest layer.
+data Plume { lowest: Edges, highest: Edges }
+
+// If just one height in a layer is known, it stands for both edges.
+data Edges { base: Int, top: Int }
 
 // A late plume's layers can be too faint in the mean to be found, so the recent shots' count too.
 // Their gaps can be bright enough to be layers, so those are told by where the level falls and
 // rises.
 fn Plume.new(findings: [Finding], recent: [Height]) -> Plume {
-  first = findings.find_where(finding => finding is :faint_layer(_)) else findings.size
-  last = findings.find_last_where(finding => finding.is_layer()) else 0
-  var plume = Plume { base: first, gaps_start: first, gaps_end: last, top: last }
+  steps = steps_in(recent)
+  Plume { lowest: lowest_layer(findings, steps), highest: highest_layer(findings, steps) }
+}
 
-  known = recent.filter(height => height.reading.echo() is not none)
+type Step = rise(Int) | fall(Int)
+
+// Returns each height at which the level changes, from the ground up.
+fn steps_in(heights: [Height]) -> List<Step> {
+  known = heights.filter(height => height.reading.echo() is not none)
   segments = find_segments(known.filter_map(height => level_at(height)))
-  var last_rise = 0
+  var steps = List<Step>()
   for index in 1..segments.size {
     at = known[segments[index].start].gate - background_gates
-    if segments[index].mean.level() > segments[index - 1].mean.level() {
-      last_rise = at
-      if at > last { (plume.gaps_end, plume.top) = (at, findings.size) }
-      continue
-    }
-
-    if at < plume.gaps_start and not findings[last_rise..at].has(:cloud) {
-      (plume.base, plume.gaps_start) = (last_rise, at)
-    }
-
-    // An upper layer that's no brighter than the gap has no rise at its base.
-    if at > last {
-      (plume.gaps_end, plume.top) = (if last_rise > last { last_rise } else { at }, at)
-    }
+    is_rise = segments[index].mean.level() > segments[index - 1].mean.level()
+    steps.push(if is_rise { :rise(at) } else { :fall(at) })
   }
 
-  plume
+  steps
+}
+
+// Returns the base of a layer that's above these steps, which is the ground if the level never
+// rose.
+fn last_rise(steps: [Step]) -> Int {
+  for step in reverse steps {
+    if step is :rise(at) { return at }
+  }
+
+  0
+}
+
+fn lowest_layer(findings: [Finding], steps: [Step]) -> Edges {
+  found = findings.find_where(finding => finding is :faint_layer(_)) else findings.size
+
+  // The level can only fall across a layer. So a fall under the lowest faint layer that was found
+  // is in one that the whole run missed, unless it's in cloud.
+  for index, step in steps {
+    :fall(top) = step else continue
+    base = last_rise(steps[..index])
+    if top < found and not findings[base..top].has(:cloud) { return Edges { base, top } }
+  }
+
+  Edges { base: found, top: found }
+}
+
+fn highest_layer(findings: [Finding], steps: [Step]) -> Edges {
+  found = findings.find_last_where(finding => finding.is_layer()) else 0
+  match steps.last() {
+    // The whole run missed a higher layer, whose top doesn't show.
+    some(:rise(base)) if base > found => Edges { base, top: findings.size }
+    // It missed a higher layer that shows from base to top.
+    some(:fall(top)) if last_rise(steps) > found => Edges { base: last_rise(steps), top }
+    // It missed one that's no brighter than the gap, and so has no rise at its base.
+    some(:fall(top)) if top > found => Edges { base: top, top }
+    // The recent shots show nothing higher than it did.
+    else => Edges { base: found, top: found }
+  }
 }

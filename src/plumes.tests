@@ -55,3 +55,28 @@ test "a plume that the whole run misses is in shadow from its base to its top, i
   shaded = shade(List.filled(700, Finding.clear), Survey { ..empty, fit: none, recent: late })
   expect group(shaded).map(band => "{30 * band.end}").join(" ") == expected
 }
+
+// The whole run has found cloud from 10 to 20, and a faint layer from 50 to 60.
+fn sketched_findings() -> List<Finding> {
+  List.filled_by(100, at => match at {
+    10..=19 => Finding.cloud
+    50..=59 => :faint_layer(2.0)
+    else => :clear
+  })
+}
+
+test "a plume begins at the first fall in the level that's under its layers, and isn't in cloud" {
+  findings = sketched_findings()
+  expect lowest_layer(findings, [:rise(30), :fall(35), :fall(40)]) == Edges { base: 30, top: 35 }
+  expect lowest_layer(findings, [:fall(5)]) == Edges { base: 0, top: 5 }
+  expect lowest_layer(findings, [:rise(10), :fall(20), :rise(50), :fall(60)])
+    == Edges { base: 50, top: 50 }
+}
+
+test "it ends at the last step in the level, if that's above its layers" {
+  findings = sketched_findings()
+  expect highest_layer(findings, [:fall(60), :rise(70)]) == Edges { base: 70, top: 100 }
+  expect highest_layer(findings, [:rise(70), :fall(80)]) == Edges { base: 70, top: 80 }
+  expect highest_layer(findings, [:rise(50), :fall(80)]) == Edges { base: 80, top: 80 }
+  expect highest_layer(findings, [:rise(50), :fall(55)]) == Edges { base: 59, top: 59 }
+}
