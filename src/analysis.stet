@@ -16,7 +16,7 @@ pub fn findings_of(survey: Survey, chosen: Filter?) -> List<Finding> {
 
   // Thin ash between layers isn't clear. This comes before the tests for light, which would take
   // that ash's echo for clean air's, and so for more light than there is.
-  findings = shadows.mark(findings, survey)
+  findings = shadows.shade_between_layers(findings, survey)
 
   // Air above an opaque cloud is unseen. These judge that by the mean of the whole run.
   findings = opacity.hide_doubtful(findings, survey)
@@ -32,10 +32,10 @@ pub fn findings_of(survey: Survey, chosen: Filter?) -> List<Finding> {
 
   // Nor is thin ash clear in a plume that's late or above cloud. This comes after the tests for
   // light, so that air that's unseen anyway stays plain unseen.
-  findings = plumes.shade(findings, survey)
+  findings = plumes.shade_if_late_or_above_cloud(findings, survey)
 
   // Nor on top of the highest layer. This comes last, as it needs to know where the clear air ends.
-  reported = shadows.mark_above_layers(findings, survey)
+  reported = shadows.shade_above_layers(findings, survey)
   proof opacity.whole_bands_keep_light(findings, reported, survey.joined)
   reported
 }

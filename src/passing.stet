@@ -30,7 +30,7 @@ pub fn add_layers(findings: [Finding], survey: Survey) -> List<Finding> {
 
     // For the same sky, the joined profile has less noise and truer edges.
     if not shows_another_sky(own, survey.joined) { continue }
-    own_findings = shadows.mark_in(classify(own), own, survey.gain_error())
+    own_findings = shadows.shade_between_layers_in(classify(own), own, survey.gain_error())
     add_own_layers(edit all_found, without_dark_joins(own_findings, own, all_found))
     add_own_shadows(edit all_found, own_findings)
   }

@@ -20,8 +20,8 @@ pub spec fn only_doubts_air(before: [Finding], after: [Finding]) -> Bool {
   }
 }
 
-// Returns the findings with each gap marked that could be ash.
-pub fn shade(findings: [Finding], survey: Survey) -> List<Finding> {
+// Returns the findings with each such gap in shadow, if it could be ash.
+pub fn shade_if_late_or_above_cloud(findings: [Finding], survey: Survey) -> List<Finding> {
   require findings.size == survey.joined.size
   claim only_doubts_air(findings, result)
   claim is_clear_only_in_light(result, survey.joined)

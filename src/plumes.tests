@@ -4,7 +4,7 @@ import ./layers { classify }
 // Returns the kind of each band from the ground to the top of the plume.
 fn kinds_for(sky: Str, shots: u32 = 2000) -> Text {
   survey = Survey(observe(sky, shots))
-  findings = shade(classify(survey.joined), survey)
+  findings = shade_if_late_or_above_cloud(classify(survey.joined), survey)
   group(findings[..4200 / 30]).map(band => band.kind.name).join(" ")
 }
 
@@ -52,7 +52,12 @@ test "a plume that the whole run misses is in shadow from its base to its top, i
 
   empty = Survey(observe("", 1000))
   late = profile.join(observe(sky, 1000), empty.fit?.gain)
-  shaded = shade(List.filled(700, Finding.clear), Survey { ..empty, fit: none, recent: late })
+  shaded = shade_if_late_or_above_cloud(List.filled(700, Finding.clear), Survey {
+    ..empty,
+    fit: none,
+    recent: late,
+  })
+
   expect group(shaded).map(band => "{30 * band.end}").join(" ") == expected
 }
 

@@ -21,13 +21,17 @@ spec fn has_layers_around(findings: [Finding], at: Int) -> Bool {
     and (any above in at + 1..findings.size { findings[above] is :faint_layer(_) | :cloud })
 }
 
-// Returns the findings with each band marked that could be dimmed ash.
-pub inline fn mark(findings: [Finding], survey: Survey) -> List<Finding> {
-  mark_in(findings, survey.joined, survey.gain_error())
+// Returns the findings with each band between layers in shadow, if it could be dimmed ash.
+pub inline fn shade_between_layers(findings: [Finding], survey: Survey) -> List<Finding> {
+  shade_between_layers_in(findings, survey.joined, survey.gain_error())
 }
 
 // Does the same for any profile, such as one filter's own.
-pub fn mark_in(findings: [Finding], heights: [Height], gain_error: F64) -> List<Finding> {
+pub fn shade_between_layers_in(
+  findings: [Finding],
+  heights: [Height],
+  gain_error: F64,
+) -> List<Finding> {
   require findings.size == heights.size
 
   // Only a clear height between two layers changes, and only to be in shadow.
@@ -44,7 +48,7 @@ pub fn mark_in(findings: [Finding], heights: [Height], gain_error: F64) -> List<
 
   // Thin ash that isn't reported as a layer dims the beam too, and only the second allows for it.
   var past_layers = Beam(), past_all = Beam()
-  var marked = copy findings
+  var shaded = copy findings
   for band in group(findings) {
     stretch = heights[band.start..band.end]
     if band.kind == :faint_layer { past_layers.pass_through(stretch, ash_lidar_ratio) }
@@ -54,11 +58,11 @@ pub fn mark_in(findings: [Finding], heights: [Height], gain_error: F64) -> List<
     points = stretch.filter_map(height => level_at(height))
     least_light = past_all.least_light(gain_error)
     if outshines_clean_air(points, past_layers.light) or may_hold_thin_ash(points, least_light) {
-      for at in band.start..band.end { marked[at] = :shadowed }
+      for at in band.start..band.end { shaded[at] = :shadowed }
     }
   }
 
-  marked
+  shaded
 }
 
 // This height is above the highest layer, and its clear band ends in unseen air under 18 km.
@@ -71,8 +75,8 @@ spec fn is_under_unseen_sky(findings: [Finding], at: Int) -> Bool {
 }
 
 // Dense ash can also hide the top of thin ash that lies on it. Returns the findings with each band
-// marked that could be such ash.
-pub fn mark_above_layers(findings: [Finding], survey: Survey) -> List<Finding> {
+// in shadow that could be such ash.
+pub fn shade_above_layers(findings: [Finding], survey: Survey) -> List<Finding> {
   require findings.size == survey.joined.size
 
   claim result.size == findings.size
@@ -86,7 +90,7 @@ pub fn mark_above_layers(findings: [Finding], survey: Survey) -> List<Finding> {
   }
 
   var past_layers = Beam()
-  var marked = copy findings
+  var shaded = copy findings
   for band in group(findings) {
     stretch = survey.joined[band.start..band.end]
     if band.kind == :faint_layer { past_layers.pass_through(stretch, ash_lidar_ratio) }
@@ -94,11 +98,11 @@ pub fn mark_above_layers(findings: [Finding], survey: Survey) -> List<Finding> {
     if band.end >= reported_gates or findings.get(band.end) is not some(:unseen) { continue }
 
     if outshines_clean_air(stretch.filter_map(height => level_at(height)), past_layers.light) {
-      for at in band.start..band.end { marked[at] = :shadowed }
+      for at in band.start..band.end { shaded[at] = :shadowed }
     }
   }
 
-  marked
+  shaded
 }
 
 fn is_above_layers(band: Band, findings: [Finding]) -> Bool {

@@ -4,7 +4,7 @@ import ./layers { classify }
 // Returns the kind of each band, from the ground up.
 fn kinds_for(sky: Str, shots: u32 = 1000, seed: Int = 1) -> Text {
   survey = Survey(observe(sky, shots, seed))
-  findings = mark(classify(survey.joined), survey)
+  findings = shade_between_layers(classify(survey.joined), survey)
   group(findings).map(band => band.kind.name).join(" ")
 }
 
@@ -74,7 +74,7 @@ fn kinds_up_to(ceiling: Int, sky: Str) -> Text {
     findings[at] = if at < ceiling / gate_meters { :clear } else { :unseen }
   }
 
-  group(mark_above_layers(findings, survey)).map(band => band.kind.name).join(" ")
+  group(shade_above_layers(findings, survey)).map(band => band.kind.name).join(" ")
 }
 
 test "above the highest layer, a band that's clear to 18 km stays clear" {
