@@ -7,9 +7,10 @@ import ./beam {
   loss_per_level, thin_layer_light,
 }
 import ./comparison { Pair, pairs_of }
-import ./layers { Finding, faint_layer_gates, level_at }
+import ./layers { Finding, faint_layer_gates }
+import ./levels { level_at }
 import ./opacity { least_light }
-import ./profile { Height }
+import ./profile { Height, is_all_measured }
 import ./segments { Mean, significance }
 import ./spans { Span }
 import ./survey { Survey }
@@ -65,7 +66,7 @@ fn Ascent.may_be_new(self, layer: Span, air_above: Span) -> Bool {
 
   // A clipped height leaves out the shots that would differ, and a steady sky only clips through
   // a chosen filter. With a fit, nothing else keeps a height from being measured.
-  is_measured = @survey.joined[layer.start..layer.end].all(height => height.reading is :measured(_))
+  is_measured = is_all_measured(@survey.joined[layer.start..layer.end])
   if @survey.fit is not none and not is_measured { return true }
 
   // Behind one new layer and its filter, the shots can be too dim to show that another is new.

@@ -1,7 +1,7 @@
 // Works out how much light is left in the beam, from the echoes of the layers that it has passed.
 import ./air
 import ./hardware { Gate, gate_meters }
-import ./layers { level_at }
+import ./levels { level_at }
 import ./profile { Height }
 import ./segments { Mean }
 

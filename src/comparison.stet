@@ -1,5 +1,5 @@
 // Compares the recent shots, which are a run's last 1,000, with the whole run.
-import ./layers { level_at }
+import ./levels { level_at }
 import ./profile { Height }
 import ./segments { Mean, significance }
 

@@ -1,10 +1,7 @@
-// Decides what's at each height.
-//
-// It works on levels, which are echoes as multiples of an empty sky's. In clear air the level is
-// the fraction of the light that gets there and back. So it's 1 at the ground, it never rises, and
-// it only falls across a layer.
+// Decides what's at each height, from where the level of the echo rises and falls.
 import ./air
-import ./hardware { Gate, background_gates, gate_meters }
+import ./hardware { Gate, gate_meters }
+import ./levels { level_of }
 import ./profile { Echo, Height }
 import ./segments { Mean, Segment, find_segments, significance, tolerance }
 
@@ -32,11 +29,11 @@ pub fn classify(heights: [Height]) -> List<Finding> {
   claim result.size == heights.size
 
   var climb = Climb {}
-  stretches = heights.chunks_by(height => height.reading is :measured(_))
+  stretches = heights.chunks_by(height => height.is_measured())
   for index, stretch in stretches {
     invariant climb.findings.size == stretches[..index].sum(each => each.size)
 
-    if stretch[0].reading is :measured(_) {
+    if stretch[0].is_measured() {
       climb.through_measured(stretch)
     } else {
       for at, height in stretch {
@@ -128,18 +125,6 @@ fn Climb.dim(edit self, gate: Gate, mean: Mean) {
 // Returns the least backscatter that the particles in a gate at this level could have.
 fn Climb.least_backscatter(self, gate: Gate, mean: Mean) -> F64 {
   max(mean.at_least() / @clear_level - 1.0, 0.0) * air.backscatter(gate)
-}
-
-pub fn level_at(height: Height) -> Mean? { level_of(height.gate, try height.reading.echo()) }
-
-fn level_of(gate: Gate, echo: Echo) -> Mean {
-  clear = air.clear_echo(gate)
-  noise = echo.noise / clear.powi(2)
-
-  // The same estimate of the skylight was taken off every gate, so its error doesn't average away.
-  skylight_error = (noise / F64(background_gates)).sqrt()
-  shot_noise = 1.0 / (clear * echo.exposure)
-  Mean.of_point(echo.photons / clear, shot_noise, noise, skylight_error, echo.shortfall / clear)
 }
 
 // Returns the highest level that clear air could have above this segment. Air is allowed to

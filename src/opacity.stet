@@ -6,9 +6,9 @@ import ./air
 import ./bands { Band, group }
 import ./beam { Beam, ash_lidar_ratio, cloud_lidar_ratio }
 import ./hardware { gate_meters }
-import ./layers { Finding, level_at }
-import ./profile { Height }
-import ./segments { Mean }
+import ./layers { Finding }
+import ./levels { mean_level }
+import ./profile { Height, is_all_measured }
 import ./survey { Survey }
 
 // A cloud is opaque from an optical depth of 3, which lets 0.25% of the light up and back. This is
@@ -165,7 +165,7 @@ fn is_lit(stretch: [Height], has_cloud_under_it: Bool) -> Bool {
   claim result == has_light(stretch, has_cloud_under_it)
 
   least = if has_cloud_under_it { least_light_above_cloud } else { least_light }
-  stretch.all(height => height.reading is :measured(_))
+  is_all_measured(stretch)
     and stretch.sum(height => height.reading.echo()?.photons else 0.0)
       > least * stretch.sum(height => air.clear_echo(height.gate))
 }
@@ -194,7 +194,7 @@ fn first_doubtful(findings: [Finding], survey: Survey) -> Int {
         if touches_a_layer(band, findings) { ash_lidar_ratio } else { cloud_lidar_ratio },
       )
     } else if band.kind == :clear {
-      echo = Mean.of_all(stretch.filter_map(height => level_at(height)))
+      echo = mean_level(stretch)
       is_in_doubt = beam.least_light(survey.gain_error()) <= least_light
       if is_in_doubt and echo.level() <= least_light_in_doubt { return band.start }
       beam.measure(echo)
@@ -227,7 +227,7 @@ fn first_unproven(findings: [Finding], heights: [Height]) -> Int {
   for at in reverse 0..findings.size {
     end = at + window_gates
     if end <= findings.size and is_well_lit_air(findings[at..end], heights[at..end]) { break }
-    if heights[at].reading is not :measured(_) { lowest = at }
+    if not heights[at].is_measured() { lowest = at }
   }
 
   lowest
@@ -235,10 +235,10 @@ fn first_unproven(findings: [Finding], heights: [Height]) -> Int {
 
 fn is_well_lit_air(findings: [Finding], stretch: [Height]) -> Bool {
   if findings.any(finding => finding.is_layer()) { return false }
-  if stretch.any(height => height.reading is not :measured(_)) { return false }
+  if not is_all_measured(stretch) { return false }
 
   // Air that's too noisy to be called clear can still show that there's light.
-  echo = Mean.of_all(stretch.filter_map(height => level_at(height)))
+  echo = mean_level(stretch)
   (if findings.all(finding => finding is :clear) { echo.level() } else { echo.at_least() })
     > least_light_in_doubt
 }

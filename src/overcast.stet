@@ -10,6 +10,7 @@ import ./beam {
 import ./comparison { Pair, least_change, pairs_of }
 import ./hardware { Gate }
 import ./layers { Finding, faint_layer_gates }
+import ./profile { is_all_measured }
 import ./segments { Mean }
 import ./spans { Span }
 import ./survey { Survey }
@@ -74,9 +75,7 @@ fn first_in_doubt(air: Span, findings: [Finding], lights: [RecentLight?], survey
 // Returns none unless every shot measured the whole span.
 fn measured_pairs(span: Span, survey: Survey) -> List<Pair>? {
   (overall, now) = (survey.joined[span.start..span.end], survey.recent[span.start..span.end])
-  if overall.any(height => height.reading is not :measured(_)) { return none }
-  if now.any(height => height.reading is not :measured(_)) { return none }
-  pairs_of(overall, now)
+  if is_all_measured(overall) and is_all_measured(now) { pairs_of(overall, now) } else { none }
 }
 
 // The recent shots' light is `share` of the whole run's, less `lost`.

@@ -4,7 +4,8 @@
 // was seen through a dark filter. But it's a change in the sky that brings such a filter in.
 import ./bands { group, without_fringes }
 import ./hardware { Filter }
-import ./layers { Finding, classify, faint_layer_gates, level_at }
+import ./layers { Finding, classify, faint_layer_gates }
+import ./levels { mean_level }
 import ./profile { Height }
 import ./segments { Mean, significance, tolerance }
 import ./shadows
@@ -79,7 +80,7 @@ fn without_dark_joins(own_findings: [Finding], own: [Height], found: [Finding]) 
     is_joined = [gap.start - 1, gap.end].all(
       at => found.get(at) is some(beside) and beside.is_layer()
     ) and own_findings[gap.start..gap.end].all(finding => finding.is_layer())
-    echo = Mean.of_all(own[gap.start..gap.end].filter_map(height => level_at(height)))
+    echo = mean_level(own[gap.start..gap.end])
     if is_joined and echo.at_least() <= 0.0 {
       for at in gap.start..gap.end { kept[at] = :unseen }
     }

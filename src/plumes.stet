@@ -6,9 +6,10 @@ import ./bands { Band, group }
 import ./beam { Beam, ash_lidar_ratio, cloud_lidar_ratio }
 import ./comparison { Pair, pairs_of }
 import ./hardware { background_gates }
-import ./layers { Finding, cloud_backscatter, faint_layer_gates, level_at }
+import ./layers { Finding, cloud_backscatter, faint_layer_gates }
+import ./levels { levels_in, mean_level }
 import ./opacity { hide_unlit, is_clear_only_in_light }
-import ./profile { Height }
+import ./profile { Height, is_all_measured }
 import ./segments { Mean, find_segments }
 import ./shadows { may_hold_thin_ash, outshines_clean_air, thin_ash_gates }
 import ./survey { Survey }
@@ -76,7 +77,7 @@ type Verdict = clean | could_be_ash | light_unknown
 fn judge_gap(below: [Finding], heights: [Height], gain_error: F64) -> Verdict {
   var beam = beam_past(below, heights) else return :light_unknown
   gap = heights[below.size..]
-  points = gap.filter_map(height => level_at(height))
+  points = levels_in(gap)
   if outshines_clean_air(points, beam.light) { return :could_be_ash }
   beam.pass_through(gap, ash_lidar_ratio)
   if may_hold_thin_ash(points, beam.least_light(gain_error)) { :could_be_ash } else { :clean }
@@ -94,11 +95,11 @@ fn beam_past(findings: [Finding], heights: [Height]) -> Beam? {
       continue
     }
 
-    is_measured = stretch.all(height => height.reading is :measured(_))
+    is_measured = is_all_measured(stretch)
     if bands.get(index + 1) is some(above) and above.kind != :faint_layer {
       // That air could be thin ash, so it's only believed if it's the dimmer of the two.
       beam.pass_through(stretch, cloud_lidar_ratio)
-      echo = Mean.of_all(heights[above.start..above.end].filter_map(height => level_at(height)))
+      echo = mean_level(heights[above.start..above.end])
       if not is_measured or echo.at_most() < beam.light { beam.measure(echo) }
     } else if is_measured {
       pass_through_cloud_under_ash(edit beam, stretch)
@@ -170,7 +171,7 @@ type Step = rise(Int) | fall(Int)
 // Returns each height at which the level changes, from the ground up.
 fn steps_in(heights: [Height]) -> List<Step> {
   known = heights.filter(height => height.reading.echo() is not none)
-  segments = find_segments(known.filter_map(height => level_at(height)))
+  segments = find_segments(levels_in(known))
   var steps = List<Step>()
   for index in 1..segments.size {
     at = known[segments[index].start].gate - background_gates

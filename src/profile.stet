@@ -46,6 +46,11 @@ pub fn Reading.echo(self) -> Echo? {
 
 pub data Height { gate: EchoGate, reading: Reading }
 
+// Whether every accepted shot measured this height.
+pub fn Height.is_measured(self) -> Bool { @reading is :measured(_) }
+
+pub fn is_all_measured(stretch: [Height]) -> Bool { stretch.all(height => height.is_measured()) }
+
 // What one filter's shots say about a height.
 type Measurement = exactly(Echo) | at_least(F64)
 

@@ -5,7 +5,8 @@
 import ./bands { Band, group, reported_gates }
 import ./beam { Beam, allowed_errors, ash_lidar_ratio }
 import ./hardware { gate_meters }
-import ./layers { Finding, level_at }
+import ./layers { Finding }
+import ./levels { levels_in }
 import ./profile { Height }
 import ./segments { Mean }
 import ./survey { Survey }
@@ -55,7 +56,7 @@ pub fn shade_between_layers_in(
     if band.kind != :cloud { past_all.pass_through(stretch, ash_lidar_ratio) }
     if band.kind != :clear or not is_between_layers(band, findings) { continue }
 
-    points = stretch.filter_map(height => level_at(height))
+    points = levels_in(stretch)
     least_light = past_all.least_light(gain_error)
     if outshines_clean_air(points, past_layers.light) or may_hold_thin_ash(points, least_light) {
       for at in band.start..band.end { shaded[at] = :shadowed }
@@ -97,7 +98,7 @@ pub fn shade_above_layers(findings: [Finding], survey: Survey) -> List<Finding> 
     if band.kind != :clear or not is_above_layers(band, findings) { continue }
     if band.end >= reported_gates or findings.get(band.end) is not some(:unseen) { continue }
 
-    if outshines_clean_air(stretch.filter_map(height => level_at(height)), past_layers.light) {
+    if outshines_clean_air(levels_in(stretch), past_layers.light) {
       for at in band.start..band.end { shaded[at] = :shadowed }
     }
   }
