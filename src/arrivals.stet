@@ -84,11 +84,11 @@ fn Ascent.is_thin(self, layer: Span, air_above: Span) -> Bool {
 fn Ascent.light_past(self, start: Int, end: Int, lidar_ratio: F64) -> F64 {
   var past = copy @beam
   past.pass_through(@survey.recent[start..end], lidar_ratio)
-  past.least_light(@survey.gain_error())
+  past.low_estimate(@survey.gain_error())
 }
 
 // A cloud's last photons are too few to be found as a layer. But they outshine any clean air, or if
-// the cloud is deep, they fade. Returns how far up the band above it still does either, on average.
+// the cloud is deep, they fade. Returns how far up the span above it still does either, on average.
 fn Ascent.end_of_tail(self, air: Span) -> Int {
   levels = @survey.recent[air.start..air.end].map(height => level_at(height))
   for gates in reverse 1..=levels.size {

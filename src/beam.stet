@@ -48,9 +48,9 @@ pub fn Beam.measure(edit self, clean_air: Mean) {
   @variance = clean_air.variance_at(@light)
 }
 
-// Above a nearly opaque layer, the light is a small difference between large numbers, so a slight
-// error in the echoes below is a large one in it.
-pub fn Beam.least_light(self, gain_error: F64) -> F64 {
+// Returns the light less its likely errors. Above a nearly opaque layer, the light is a small
+// difference between large numbers, so a slight error in the echoes below is a large one in it.
+pub fn Beam.low_estimate(self, gain_error: F64) -> F64 {
   lost = 1.0 - @light
   error = (@variance + (gain_error * lost).powi(2)).sqrt()
   @light - allowed_errors * error - lasting_error * lost

@@ -12,14 +12,15 @@ pub const cloud_backscatter = 1e-4
 const least_lidar_ratio = 15.0
 
 // Air is only called clear if a layer this deep, with twice the echo, would have been found in it.
-pub const faint_layer_gates = 10
+// So it's also how many heights are judged at a time.
+pub const faint_layer_gates = 300 / gate_meters
 
 pub type Finding =
   | clear
   | faint_layer(F64)  // its echo is at least this multiple of clear air's
   | cloud
   | unseen
-  | shadowed  // it looks clear, but shadows.stet found that it could be thin ash
+  | shadowed  // it looks clear, but could be thin ash that's dimmed by what's below
 
 pub fn Finding.is_layer(self) -> Bool { self is :faint_layer(_) | :cloud }
 

@@ -5,8 +5,7 @@
 import ./air
 import ./bands { Band, group }
 import ./beam { Beam, ash_lidar_ratio, cloud_lidar_ratio }
-import ./hardware { gate_meters }
-import ./layers { Finding }
+import ./layers { Finding, faint_layer_gates }
 import ./levels { mean_level }
 import ./profile { Height, is_all_measured }
 import ./survey { Survey }
@@ -22,8 +21,6 @@ const least_light_above_cloud = 0.1
 // If the cloud's own echo shows that it may be opaque, even a far brighter layer has to be ruled
 // out. One that could return this much would fade too fast to pass for air.
 const least_light_in_doubt = 0.25
-
-const window_gates = 300 / gate_meters
 
 // Every accepted shot measured these heights, and together they sent back over 2.5% of what they
 // would in an empty sky, or over 10% if they're above cloud.
@@ -138,7 +135,7 @@ fn first_unlit(findings: [Finding], heights: [Height]) -> Int {
     }
 
     if band.kind != :clear { continue }
-    window = min(window_gates, band.end - band.start)
+    window = min(faint_layer_gates, band.end - band.start)
     for from in band.start..band.end - window + 1 {
       invariant every start in band.start..from {
         has_light(heights[start..start + window], has_cloud_below(findings, start))
@@ -195,7 +192,7 @@ fn first_doubtful(findings: [Finding], survey: Survey) -> Int {
       )
     } else if band.kind == :clear {
       echo = mean_level(stretch)
-      is_in_doubt = beam.least_light(survey.gain_error()) <= least_light
+      is_in_doubt = beam.low_estimate(survey.gain_error()) <= least_light
       if is_in_doubt and echo.level() <= least_light_in_doubt { return band.start }
       beam.measure(echo)
     }
@@ -225,7 +222,7 @@ fn first_unproven(findings: [Finding], heights: [Height]) -> Int {
 
   var lowest = findings.size
   for at in reverse 0..findings.size {
-    end = at + window_gates
+    end = at + faint_layer_gates
     if end <= findings.size and is_well_lit_air(findings[at..end], heights[at..end]) { break }
     if not heights[at].is_measured() { lowest = at }
   }

@@ -80,7 +80,7 @@ fn judge_gap(below: [Finding], heights: [Height], gain_error: F64) -> Verdict {
   points = levels_in(gap)
   if outshines_clean_air(points, beam.light) { return :could_be_ash }
   beam.pass_through(gap, ash_lidar_ratio)
-  if may_hold_thin_ash(points, beam.least_light(gain_error)) { :could_be_ash } else { :clean }
+  if may_hold_thin_ash(points, beam.low_estimate(gain_error)) { :could_be_ash } else { :clean }
 }
 
 // Supposes that all but cloud is ash. Returns none if a cloud wasn't measured by every shot, and

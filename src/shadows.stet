@@ -4,8 +4,7 @@
 // allows for the least that a layer could dim the beam, and this supposes that it's ash.
 import ./bands { Band, group, reported_gates }
 import ./beam { Beam, allowed_errors, ash_lidar_ratio }
-import ./hardware { gate_meters }
-import ./layers { Finding }
+import ./layers { Finding, faint_layer_gates }
 import ./levels { levels_in }
 import ./profile { Height }
 import ./segments { Mean }
@@ -15,7 +14,7 @@ import ./survey { Survey }
 const suspect_brightness = 1.5
 
 // Ash that's 300 m deep fills this many gates, wherever it begins.
-pub const thin_ash_gates = 300 / gate_meters - 1
+pub const thin_ash_gates = faint_layer_gates - 1
 
 spec fn has_layers_around(findings: [Finding], at: Int) -> Bool {
   (any below in 0..at { findings[below] is :faint_layer(_) | :cloud })
@@ -57,8 +56,8 @@ pub fn shade_between_layers_in(
     if band.kind != :clear or not is_between_layers(band, findings) { continue }
 
     points = levels_in(stretch)
-    least_light = past_all.least_light(gain_error)
-    if outshines_clean_air(points, past_layers.light) or may_hold_thin_ash(points, least_light) {
+    low_light = past_all.low_estimate(gain_error)
+    if outshines_clean_air(points, past_layers.light) or may_hold_thin_ash(points, low_light) {
       for at in band.start..band.end { shaded[at] = :shadowed }
     }
   }
@@ -121,11 +120,12 @@ pub fn outshines_clean_air(points: [Mean], light: F64) -> Bool {
 }
 
 // Whether any 300 m of a band could be twice as bright as the air. Its mean can miss that.
-pub fn may_hold_thin_ash(points: [Mean], least_light: F64) -> Bool {
+// `low_light` is a low estimate of the light there.
+pub fn may_hold_thin_ash(points: [Mean], low_light: F64) -> Bool {
   for end in thin_ash_gates..=points.size {
     part = Mean.of_all(points[end - thin_ash_gates..end])
     error = part.variance_at(part.level()).sqrt()
-    if part.level() + allowed_errors * error >= 2.0 * least_light { return true }
+    if part.level() + allowed_errors * error >= 2.0 * low_light { return true }
   }
 
   false

@@ -1,3 +1,4 @@
+import ./hardware { gate_meters }
 import ./helpers { observe }
 import ./layers { classify }
 
