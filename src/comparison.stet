@@ -1,7 +1,7 @@
 // Compares the recent shots, which are a run's last 1,000, with the whole run.
 import ./levels { level_at }
 import ./profile { Height }
-import ./segments { Mean, significance }
+import ./segments { Mean, no_points, significance }
 
 // What a comparison looks for, and how many standard errors show it. Changed ash only leads to a
 // second test of a plume's gap, so it needs fewer than a new layer does.
@@ -30,18 +30,24 @@ pub fn pairs_of(joined: [Height], recent: [Height]) -> List<Pair> {
 
 // Weighs the heights in each profile by that profile's own noise, which measures each level best.
 pub fn Pair.mean_of(pairs: [Pair]) -> Pair {
-  Pair {
-    overall: Mean.of_all(pairs.map(pair => pair.overall)),
-    recent: Mean.of_all(pairs.map(pair => pair.recent)),
+  var overall = no_points, recent = no_points
+  for pair in pairs {
+    overall = overall.plus(pair.overall)
+    recent = recent.plus(pair.recent)
   }
+
+  Pair { overall, recent }
 }
 
 // Weighs both profiles as the recent shots do, so that an uneven sky that's steady shows no change.
 pub fn Pair.matched_mean_of(pairs: [Pair]) -> Pair {
-  Pair {
-    overall: Mean.of_all(pairs.map(pair => pair.overall.with_weight(pair.recent.weight))),
-    recent: Mean.of_all(pairs.map(pair => pair.recent)),
+  var overall = no_points, recent = no_points
+  for pair in pairs {
+    overall = overall.plus(pair.overall.with_weight(pair.recent.weight))
+    recent = recent.plus(pair.recent)
   }
+
+  Pair { overall, recent }
 }
 
 // The recent shots' level over the whole run's. A layer that comes or goes scales every echo above.

@@ -102,7 +102,7 @@ pub fn Mean.plus(self, other: Mean) -> Mean {
   }
 }
 
-const no_points = Mean {
+pub const no_points = Mean {
   weight: 0.0,
   total: 0.0,
   shot_noise: 0.0,

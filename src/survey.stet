@@ -4,7 +4,7 @@ import ./profile { Height }
 import ./tally { Tally }
 
 pub data Survey {
-  tally: Tally,
+  tally: read Tally,
   fit: Fit?,
   joined: List<Height>,  // the profile of every shot
   recent: List<Height>,  // the profile of the last 1,000
