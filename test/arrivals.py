@@ -1,6 +1,6 @@
 #!/usr/bin/env python3
 """Runs the built program on random clouds that are there for the last 1,000 shots, or gone by then."""
-from observing import GATE, air_backscatter, layers, try_rule
+from observing import GATE, depth_for, expect_nothing_clear_above, expect_seen, layers, try_rule
 
 SHOTS = 2500
 FIRST_RECENT = SHOTS - 999
@@ -17,15 +17,6 @@ def draw_heights(rng, lowest, highest):
 
 def opaque(rng):
     return rng.choice([3, rng.uniform(3, 5), 30])
-
-
-def expect_nothing_clear_above(bands, height):
-    assert all(top <= height for _, top, kind in bands if kind == "clear")
-
-
-def expect_seen(bands, base, top):
-    """A shadow has its own rule, and is only put on air that would otherwise be clear."""
-    assert any(low <= base and high >= top for low, high, kind in bands if kind in ("clear", "shadow"))
 
 
 def air_above_an_opaque_cloud_that_stays_is_unseen(rng, look):
@@ -54,7 +45,7 @@ def nor_if_another_layer_dims_the_cloud(rng, look):
 
 def ash_above_fog_that_stops_the_laser_is_found_and_no_air_is_clear(rng, look):
     base, ash_base = GATE * rng.randint(0, 5), rng.randint(1000, 4000)
-    sky = f"ash {ash_base}..{ash_base + 600} depth {4 * air_backscatter(ash_base) * 50 * 600}\n"
+    sky = f"ash {ash_base}..{ash_base + 600} depth {depth_for(4, ash_base, ash_base + 600)}\n"
     sky += f"cloud {base}..{base + 100} depth 30 shots {rng.randint(400, SHOTS - 20)}..{SHOTS}\n"
     bands = look(sky, SHOTS)
     expect_nothing_clear_above(bands, base)

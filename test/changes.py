@@ -1,6 +1,6 @@
 #!/usr/bin/env python3
 """Runs the built program on random skies that change, so that a filter is in for part of the run."""
-from observing import GATE, air_backscatter, layers, try_rule
+from observing import GATE, depth_for, layers, try_rule
 
 SHOTS = 4000
 
@@ -23,7 +23,7 @@ def draw_glare(rng):
 def draw_ash(rng, lowest):
     base = rng.randint(lowest, lowest + 2000)
     top = base + rng.randint(300, 1000)
-    return f"ash {base}..{top} depth {rng.uniform(2, 8) * air_backscatter(base) * 50 * (top - base)}", base, top
+    return f"ash {base}..{top} depth {depth_for(rng.uniform(2, 8), base, top)}", base, top
 
 
 def clear_meters(bands, base, top):

@@ -1,6 +1,6 @@
 #!/usr/bin/env python3
 """Runs the built program on random clouds, and checks that no air above an opaque one is clear."""
-from observing import GATE, air_backscatter, layers, try_rule
+from observing import GATE, depth_for, expect_nothing_clear_above, layers, try_rule
 
 
 def draw_cloud(rng, lowest, depth):
@@ -11,10 +11,6 @@ def draw_cloud(rng, lowest, depth):
 
 def barely_opaque(rng):
     return 3 + 2 * rng.random() ** 2
-
-
-def expect_nothing_clear_above(bands, height):
-    assert all(top <= height for _, top, kind in bands if kind == "clear")
 
 
 def air_above_a_barely_opaque_cloud_is_unseen(rng, look):
@@ -29,7 +25,7 @@ def air_above_a_barely_opaque_cloud_is_unseen(rng, look):
 def ash_on_an_opaque_cloud_is_not_clear(rng, look):
     cloud, _, top = draw_cloud(rng, 0, barely_opaque(rng))
     meters = rng.randint(300, 3000)
-    depth = rng.choice([1, 3, 7, 15, 40]) * air_backscatter(top) * 50 * meters
+    depth = depth_for(rng.choice([1, 3, 7, 15, 40]), top, top + meters)
     expect_nothing_clear_above(look(f"{cloud}ash {top}..{top + meters} depth {depth}\n", shots=5000), top)
 
 
@@ -37,8 +33,8 @@ def a_bright_layer_on_an_opaque_cloud_is_not_clear(rng, look):
     """Its echo is as strong as clean air's would be above a thinner cloud, and noise hides its fading."""
     base = int(2500 * rng.random() ** 2)
     top, meters = base + rng.randint(10, 500), rng.randint(1000, 5000)
-    material, lidar_ratio = rng.choice([("ash", 50), ("cloud", 18), ("cloud", 18)])
-    depth = rng.uniform(12, 40) * air_backscatter(top) * lidar_ratio * meters
+    material = rng.choice(["ash", "cloud", "cloud"])
+    depth = depth_for(rng.uniform(12, 40), top, top + meters, material)
     sky = f"cloud {base}..{top} depth {rng.uniform(3, 3.1)}\n{material} {top}..{top + meters} depth {depth}\n"
     if base >= 300 and rng.random() < 0.5:
         sky += f"ash {base - rng.randint(50, 300)}..{base} depth {rng.uniform(0.02, 0.3)}\n"
@@ -49,7 +45,7 @@ def a_bright_layer_on_an_opaque_cloud_with_ash_in_it_is_not_clear(rng, look):
     """The ash takes light and sends little back, so the cloud's own echo is a thinner one's."""
     base = rng.randint(100, 1000)
     top, meters = base + rng.randint(100, 400), rng.randint(2000, 5000)
-    depth = rng.uniform(20, 45) * air_backscatter(top) * 18 * meters
+    depth = depth_for(rng.uniform(20, 45), top, top + meters, "cloud")
     sky = f"cloud {base}..{top} depth {rng.uniform(3, 3.05)}\nash {base}..{top} depth {rng.uniform(0.1, 0.4)}\n"
     sky += f"cloud {top}..{top + meters} depth {depth}\ndaylight 1\n"
     expect_nothing_clear_above(look(sky, shots=rng.choice([300, 1000])), top)

@@ -4,13 +4,9 @@ import csv
 import math
 import re
 
-from observing import air_backscatter, layers, run_program, try_rule
+from observing import depth_for, expect_nothing_clear_above, layers, run_program, try_rule
 
 FILTERS = ["1", "6", "36", "216"]
-
-
-def expect_nothing_clear_above(bands, height):
-    assert all(top <= height for _, top, kind in bands if kind == "clear")
 
 
 def an_empty_sky_has_no_layers(rng, look):
@@ -23,8 +19,8 @@ def a_quick_look_has_nothing_clear_above_an_opaque_cloud(rng, look):
     top, meters = base + rng.randint(10, 600), rng.randint(300, 4000)
     sky = f"cloud {base}..{top} depth {rng.uniform(3, 3.1)}\n"
     if rng.random() < 0.5:
-        material, lidar_ratio = rng.choice([("ash", 50), ("cloud", 18)])
-        depth = rng.uniform(1, 45) * air_backscatter(top) * lidar_ratio * meters
+        material = rng.choice(["ash", "cloud"])
+        depth = depth_for(rng.uniform(1, 45), top, top + meters, material)
         sky += f"{material} {top}..{top + meters} depth {depth}\n"
     expect_nothing_clear_above(look(sky, shots=int(50 ** rng.random())), top)
 

@@ -1,11 +1,11 @@
 #!/usr/bin/env python3
 """Runs the built program on very bright and very faint layers, and checks the heights that it gives."""
-from observing import GATE, air_backscatter, layers, try_rule
+from observing import GATE, depth_for, layers, try_rule
 
 
 def ash(base, top, brightness):
     """Returns a layer that sends back at least this multiple of what the air does."""
-    return f"ash {base}..{top} depth {(brightness - 1) * air_backscatter(base) * 50 * (top - base)}\n"
+    return f"ash {base}..{top} depth {depth_for(brightness - 1, base, top)}\n"
 
 
 def a_bright_layer_takes_in_no_clear_air(rng, look):

@@ -1,6 +1,6 @@
 #!/usr/bin/env python3
 """Runs the built program by day, for long enough that noise no longer hides the instrument's own errors."""
-from observing import GATE, air_backscatter, layers, try_rule
+from observing import GATE, depth_for, layers, try_rule
 
 SHOTS = 250_000
 
@@ -26,7 +26,7 @@ def clean_air_above_a_bright_layer_is_clear(rng, look):
 def ash_just_above_a_bright_layer_is_found_and_nothing_else(rng, look):
     sky, base, top = draw_bright_layer(rng)
     low = top + GATE * rng.choice([0, 1, 1, 10])
-    sky += f"ash {low}..{low + 300} depth {air_backscatter(low) * 50 * 300}\n"
+    sky += f"ash {low}..{low + 300} depth {depth_for(1, low, low + 300)}\n"
     assert heights_of_layers(look(sky, SHOTS)) == [*range(base, top, GATE), *range(low, low + 300, GATE)]
 
 

@@ -1,10 +1,6 @@
 #!/usr/bin/env python3
 """Runs the built program on skies that are overcast for the last 1,000 shots, but not plainly so."""
-from observing import try_rule
-
-
-def expect_nothing_clear_above(bands, height):
-    assert all(top <= height for _, top, kind in bands if kind == "clear")
+from observing import expect_nothing_clear_above, expect_seen, try_rule
 
 
 def nothing_is_clear_above_a_deep_cloud(rng, look):
@@ -46,8 +42,7 @@ def air_is_seen_above_a_drifting_thin_cloud(rng, look):
         f"cloud {base}..{base + 100} depth {depth} shots {1501 + 100 * step}..{1600 + 100 * step}\n"
         for step, base in enumerate(range(lowest + 810, lowest - 1, -90))
     )
-    seen = [(low, high) for low, high, kind in look(sky, 2500) if kind in ("clear", "shadow")]
-    assert any(low <= lowest + 1200 and high >= lowest + 3000 for low, high in seen)
+    expect_seen(look(sky, 2500), lowest + 1200, lowest + 3000)
 
 
 for seed in range(25):

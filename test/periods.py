@@ -1,10 +1,9 @@
 #!/usr/bin/env python3
 """Runs the built program with --every, on random skies that change close to where periods meet."""
-import random
 import re
 from collections import Counter
 
-from observing import GATE, air_backscatter, layers, read_report, run_program
+from observing import GATE, depth_for, expect_nothing_clear_above, layers, read_report, run_program, try_rule
 
 
 def counts(report):
@@ -51,7 +50,7 @@ def near(rng, shot):
 
 def faint_ash(rng):
     base = GATE * rng.randint(70, 150)
-    return f"ash {base}..{base + 600} depth {4 * air_backscatter(base) * 50 * 600}", base, base + 600
+    return f"ash {base}..{base + 600} depth {depth_for(4, base, base + 600)}", base, base + 600
 
 
 def nothing_is_clear_above_an_opaque_cloud_in_a_periods_last_1000_shots(rng, look):
@@ -60,23 +59,23 @@ def nothing_is_clear_above_an_opaque_cloud_in_a_periods_last_1000_shots(rng, loo
     base = 300 + int(12_000 * rng.random() ** 3)
     top = base + rng.randint(30, 1000)
     shots = f"{2 * length - 999}..{near(rng, 2 * length + 60)}"
-    periods, _ = look(f"cloud {base}..{top} depth {rng.choice([3, 5, 30])} shots {shots}\n", 3 * length, length)
+    periods, _ = look(f"cloud {base}..{top} depth {rng.choice([3, 5, 30])} shots {shots}\n", 3 * length, length=length)
     assert not layers(periods[0][2])
-    assert all(high <= top for _, high, kind in periods[1][2] if kind == "clear")
+    expect_nothing_clear_above(periods[1][2], top)
 
 
 def fog_that_stops_the_laser_ends_the_last_period(rng, look):
     arrival = near(rng, 996)
-    periods, rows = look(f"cloud 60..160 depth 30 shots {arrival}..3000\n", 3000, 1000)
+    periods, rows = look(f"cloud 60..160 depth 30 shots {arrival}..3000\n", 3000, length=1000)
     assert arrival <= periods[-1][1] < arrival + 30
-    assert all(top <= 60 for _, top, kind in periods[-1][2] if kind == "clear")
+    expect_nothing_clear_above(periods[-1][2], 60)
     [(base, _, _, _, finding)] = rows
     assert base == 60 and finding == "cloud still there"
 
 
 def ash_under_open_sky_is_followed_until_it_leaves(rng, look):
     ash, base, top = faint_ash(rng)
-    _, [(low, high, *rest)] = look(f"{ash} shots 1001..2000\n", rng.randint(3000, 3999), 1000)
+    _, [(low, high, *rest)] = look(f"{ash} shots 1001..2000\n", rng.randint(3000, 3999), length=1000)
     assert abs(low - base) <= GATE and abs(high - top) <= GATE
     assert rest == [1001, 2000, "faint layer no longer found"]
 
@@ -85,29 +84,12 @@ def ash_behind_an_opaque_cloud_is_hidden(rng, look):
     ash, _, _ = faint_ash(rng)
     base = rng.randint(400, 1500)
     cloud = f"cloud {base}..{base + 300} depth {rng.choice([3, 9])} shots {near(rng, 940)}..3000\n"
-    _, rows = look(f"{ash}\n{cloud}", 3000, 1000)
+    _, rows = look(f"{ash}\n{cloud}", 3000, length=1000)
     assert rows[0][2:] == (1, 1000, "faint layer hidden")
 
 
-def try_rule(rule, seed):
-    rng = random.Random(seed)
-    seen = []
-
-    def look(sky, shots, length):
-        sky += f"daylight {rng.choice([0, 0.1, 1])}\n"
-        seen.append((sky, seed, shots, rng.choice([0, 1, 30]), length))
-        seen.append(follow(*seen[-1]))
-        return seen[-1]
-
-    try:
-        rule(rng, look)
-    except (AssertionError, IndexError, ValueError):
-        print(f"{rule.__name__} failed with seed {seed}: {seen}")
-        raise
-
-
 for seed in range(20):
-    try_rule(nothing_is_clear_above_an_opaque_cloud_in_a_periods_last_1000_shots, seed)
-    try_rule(fog_that_stops_the_laser_ends_the_last_period, seed)
-    try_rule(ash_under_open_sky_is_followed_until_it_leaves, seed)
-    try_rule(ash_behind_an_opaque_cloud_is_hidden, seed)
+    try_rule(nothing_is_clear_above_an_opaque_cloud_in_a_periods_last_1000_shots, seed, observer=follow)
+    try_rule(fog_that_stops_the_laser_ends_the_last_period, seed, observer=follow)
+    try_rule(ash_under_open_sky_is_followed_until_it_leaves, seed, observer=follow)
+    try_rule(ash_behind_an_opaque_cloud_is_hidden, seed, observer=follow)

@@ -1,6 +1,6 @@
 #!/usr/bin/env python3
 """Runs the built program on random plumes, and holds each clear band against the ash that's there."""
-from observing import GATE, air_backscatter, layers, try_rule
+from observing import GATE, depth_for, expect_nothing_clear_above, layers, try_rule
 
 SHOTS = 3000
 
@@ -12,9 +12,7 @@ def draw_plume(rng, base, depths, thin_ash_chance):
         for _ in range(rng.choice([1, 1, 2]) if index > 0 else 0):
             top = base + rng.randint(300, 1200)
             if rng.random() < thin_ash_chance:
-                # Ash that sends back as much as the air does is twice as bright.
-                backscatter = rng.choice([1, 1, 1.5]) * air_backscatter(base)
-                sky += f"ash {base}..{top} depth {backscatter * 50 * (top - base)}\n"
+                sky += f"ash {base}..{top} depth {depth_for(rng.choice([1, 1, 1.5]), base, top)}\n"
                 thin_ash.append((base, top))
             else:
                 clean_air.append((base, top))
@@ -74,8 +72,8 @@ def thin_ash_on_the_highest_layer_is_not_clear(rng, look):
     """It's twice as bright as the air all the way up, so that it has no top to be found by."""
     sky, top = draw_dense_ash(rng)
     for base in range(top, 21_000, 100):
-        sky += f"ash {base}..{base + 100} depth {air_backscatter(base) * 50 * 100}\n"
-    assert all(high <= top for _, high, kind in look(sky, shots=rng.choice([300, 1000])) if kind == "clear")
+        sky += f"ash {base}..{base + 100} depth {depth_for(1, base, base + 100)}\n"
+    expect_nothing_clear_above(look(sky, shots=rng.choice([300, 1000])), top)
 
 
 def clean_air_on_the_highest_layer_is_clear(rng, look):

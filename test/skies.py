@@ -1,13 +1,13 @@
 #!/usr/bin/env python3
 """Runs the built program on random skies, and holds each report against the sky that it came from."""
-from observing import GATE, air_backscatter, layers, try_rule
+from observing import GATE, depth_for, layers, try_rule
 
 
 def faint_ash(rng, lowest):
     """Returns a layer whose echo is three to six times the air's."""
     base = rng.randint(lowest, 9000)
     top = base + rng.randint(150, 1000)
-    depth = rng.uniform(2, 5) * air_backscatter(base) * 50 * (top - base)
+    depth = depth_for(rng.uniform(2, 5), base, top)
     return f"ash {base}..{top} depth {depth}\n", base, top
 
 
