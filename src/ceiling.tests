@@ -1,5 +1,5 @@
 import ./hardware { Filter }
-import ./helpers { observe }
+import ./helpers { observe, run_step }
 import ./profile
 import ./simulator/instrument { Percent }
 
@@ -11,8 +11,7 @@ fn ceiling_for(
   stalls: Percent = 1,
   chosen: Filter? = none,
 ) -> Int? {
-  survey = Survey(observe(sky, shots, seed, stalls, chosen))
-  30 * try first_blocked(classify(survey.joined), survey)
+  30 * try run_step(first_blocked, sky, shots, seed, stalls, chosen)
 }
 
 const recently = "shots 1001..2000"

@@ -1,8 +1,11 @@
-// Ways to get a tally, for the tests of the analysis.
+// What the tests of the analysis share: ways to get a tally, and to run one step on a sky.
+import ./bands { group }
 import ./driver
 import ./hardware { Filter, Frame, Gate, Lidar }
+import ./layers { Finding, classify }
 import ./simulator/instrument { Instrument, Percent }
 import ./simulator/sky { parse }
+import ./survey { Survey }
 import ./tally { Tally }
 
 pub fn observe(
@@ -18,6 +21,24 @@ pub fn observe(
   }
 
   tally
+}
+
+// Observes the sky, searches its profile for layers, and returns what this one step makes of them.
+pub fn run_step<T: Owned>(
+  step: fn([Finding], Survey) -> T,
+  sky: Str,
+  shots: u32,
+  seed: Int = 1,
+  stalls: Percent = 1,
+  chosen: Filter? = none,
+) -> T {
+  survey = Survey(observe(sky, shots, seed, stalls, chosen))
+  step(classify(survey.joined), survey)
+}
+
+// Returns the kind of each band, from the ground up.
+pub fn kinds_of(findings: [Finding]) -> Text {
+  group(findings).map(band => band.kind.name).join(" ")
 }
 
 pub data Sample { gate: Gate, analog: u16, count: u8 }

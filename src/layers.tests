@@ -1,10 +1,8 @@
-import ./fit { best_fit }
 import ./helpers { observe }
-import ./profile { join }
+import ./survey { Survey }
 
 fn findings_for(sky: Str, shots: u32 = 400, seed: Int = 1) -> List<Finding> {
-  tally = observe(sky, shots, seed)
-  classify(join(tally, best_fit(tally)?.gain))
+  classify(Survey(observe(sky, shots, seed)).joined)
 }
 
 fn between(findings: [Finding], base: Int, top: Int = 21_000) -> [Finding] {

@@ -1,47 +1,42 @@
-import ./helpers { observe }
-import ./layers { classify }
+import ./helpers { kinds_of, run_step }
 
-// Returns the kind of each band, from the ground up.
-fn kinds_for(sky: Str, shots: u32 = 3000, seed: Int = 1) -> Text {
-  survey = Survey(observe(sky, shots, seed))
-  group(hide_unlit(classify(survey.joined), survey)).map(band => band.kind.name).join(" ")
+fn lit_kinds(sky: Str, shots: u32 = 3000, seed: Int = 1) -> Text {
+  kinds_of(run_step(hide_unlit, sky, shots, seed))
 }
 
 test "air above a barely opaque cloud is unseen, though its echo is well above the noise" {
-  expect kinds_for("cloud 1500..2100 depth 3") == "clear cloud unseen"
+  expect lit_kinds("cloud 1500..2100 depth 3") == "clear cloud unseen"
 }
 
 test "ash that lies on an opaque cloud isn't taken for clear air above a thinner one" {
-  expect kinds_for("cloud 1366..1385 depth 3\nash 1385..3955 depth 0.486\ndaylight 0.1", seed: 49)
+  expect lit_kinds("cloud 1366..1385 depth 3\nash 1385..3955 depth 0.486\ndaylight 0.1", seed: 49)
     == "clear cloud unseen"
 }
 
 test "air above a cloud that lets enough light through is still clear" {
   // These leave 12% and 9% of the light. Nearer to 10%, noise decides.
-  expect kinds_for("cloud 1500..2100 depth 1.05") == "clear cloud clear unseen"
-  expect kinds_for("cloud 1500..2100 depth 1.2") == "clear cloud unseen"
+  expect lit_kinds("cloud 1500..2100 depth 1.05") == "clear cloud clear unseen"
+  expect lit_kinds("cloud 1500..2100 depth 1.2") == "clear cloud unseen"
 }
 
 test "air with only faint layers below it needs less" {
   // These leave 5% and 2.2% of the light.
-  expect kinds_for("ash 1500..2700 depth 1.5") == "clear faint_layer clear unseen"
-  expect kinds_for("ash 1500..2700 depth 1.9") == "clear faint_layer unseen"
+  expect lit_kinds("ash 1500..2700 depth 1.5") == "clear faint_layer clear unseen"
+  expect lit_kinds("ash 1500..2700 depth 1.9") == "clear faint_layer unseen"
 }
 
 test "a cloud counts however far below the air it is" {
-  expect kinds_for("cloud 1500..1560 depth 0.3\nash 2400..3600 depth 1.1")
+  expect lit_kinds("cloud 1500..1560 depth 0.3\nash 2400..3600 depth 1.1")
     == "clear cloud clear faint_layer unseen"
 }
 
 test "a layer that shows through an opaque cloud is still reported" {
-  expect kinds_for("cloud 1500..2100 depth 3\nash 3000..3300 depth 0.5")
+  expect lit_kinds("cloud 1500..2100 depth 3\nash 3000..3300 depth 0.5")
     == "clear cloud unseen faint_layer unseen"
 }
 
 fn is_doubted(sky: Str, shots: u32 = 3000) -> Bool {
-  survey = Survey(observe(sky, shots))
-  findings = classify(survey.joined)
-  hide_doubtful(findings, survey) != findings
+  run_step((findings, survey) => hide_doubtful(findings, survey) != findings, sky, shots)
 }
 
 test "a cloud's own echo tells an opaque one from a thinner one" {

@@ -1,4 +1,3 @@
-import ./fit { best_fit }
 import ./helpers { observe }
 
 fn findings_of(sketch: Str) -> List<Finding> {
@@ -30,9 +29,9 @@ expect merged("a.......", "aas.a...") == findings_of("asssa...")
 
 test "no filter sees another sky if the sky is steady" {
   sky = each("", "daylight 1", "ash 660..1620 depth 1.7", "cloud 900..1200 depth 3")
-  tally = observe(sky, each(70, 400))
-  gain = best_fit(tally)?.gain
-  for filter in most_light_first(tally) {
-    expect not shows_another_sky(profile.through(tally, filter, gain), profile.join(tally, gain))
+  survey = Survey(observe(sky, each(70, 400)))
+  for filter in most_light_first(survey.tally) {
+    own = profile.through(survey.tally, filter, survey.fit?.gain)
+    expect not shows_another_sky(own, survey.joined)
   }
 }

@@ -1,11 +1,8 @@
-import ./helpers { observe }
-import ./layers { classify }
+import ./helpers { kinds_of, observe, run_step }
 
-// Returns the kind of each band from the ground to the top of the plume.
-fn kinds_for(sky: Str, shots: u32 = 2000) -> Text {
-  survey = Survey(observe(sky, shots))
-  findings = shade_if_late_or_above_cloud(classify(survey.joined), survey)
-  group(findings[..4200 / 30]).map(band => band.kind.name).join(" ")
+// Returns the kinds from the ground to the top of the plume.
+fn plume_kinds(sky: Str, shots: u32 = 2000) -> Text {
+  kinds_of(run_step(shade_if_late_or_above_cloud, sky, shots)[..4200 / 30])
 }
 
 // In the gap, a depth of 0.03 doubles the air's echo.
@@ -20,27 +17,28 @@ const gaps = [(0.0, "clear"), (0.032, "shadowed")]
 test "a cloud dims the plume above it, whether it's steady, has gone or has just come" {
   (depth, gap) = each(gaps)
   cloud = "cloud 1500..1600 depth 0.3 {each("", "shots 100..900", "shots 1001..2000")}"
-  expect kinds_for(plume(depth) + cloud) == "clear cloud clear faint_layer {gap} faint_layer"
+  expect plume_kinds(plume(depth) + cloud) == "clear cloud clear faint_layer {gap} faint_layer"
 }
 
 test "the last shots judge a gap if a cloud that clipped has no air on it" {
   (depth, gap) = each(gaps)
-  expect kinds_for(plume(depth) + "cloud 2430..2490 depth 9 shots 500..600")
+  expect plume_kinds(plume(depth) + "cloud 2430..2490 depth 9 shots 500..600")
     .ends_with("cloud faint_layer {gap} faint_layer")
 }
 
 test "a late plume is judged by the last shots" {
   (depth, gap) = each(gaps)
-  expect kinds_for(plume(depth, "shots 2001..3000"), 3000) == "clear faint_layer {gap} faint_layer"
+  expect plume_kinds(plume(depth, "shots 2001..3000"), 3000)
+    == "clear faint_layer {gap} faint_layer"
 }
 
 test "so is ash that comes late to the gap in a steady plume" {
-  expect kinds_for(plume(0.0) + "ash 3000..3600 depth 0.032 shots 3001..4000", 4000)
+  expect plume_kinds(plume(0.0) + "ash 3000..3600 depth 0.032 shots 3001..4000", 4000)
     == "clear faint_layer shadowed faint_layer"
 }
 
 test "a steady sky with no cloud is left to shadows.stet" {
-  expect kinds_for(plume(0.032)) == "clear faint_layer clear faint_layer"
+  expect plume_kinds(plume(0.032)) == "clear faint_layer clear faint_layer"
 }
 
 test "a plume that the whole run misses is in shadow from its base to its top, if its gap could be ash" {
