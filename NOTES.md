@@ -34,28 +34,28 @@ None.
 - Each filter's shots count in the profile for the light that they gathered, so it mostly shows the sky as the lightest filter saw it.
 
 ### Layers
-- Heights are above the instrument, in steps of 30 m. The report goes to 18 km, and the profile to 21 km. A layer between the two has no row in any table, but counts as a layer above a band that may be in shadow.
-- No layer is named "ash", since one wavelength can't tell it from thin ice cloud.
+- The report goes to 18 km, and the profile to 21 km. A layer between the two has no row in any table, but counts as a layer above a band that may be in shadow.
 - A layer has to stand out by six standard errors and by 5%. It's called cloud from a backscatter of 0.1 per km and steradian.
 - A layer's strength is a low estimate of its peak, and is left out if that's under 1.05.
 - If a layer's top doesn't show, it's reported as far up as it stands out most. If that leaves 300 m or more, those heights are unseen.
-- A layer directly under any unseen band, including one in shadow, is marked "top not seen".
-- A layer that shows through an opaque cloud is reported.
+- A layer above an opaque cloud is reported if it shows through, or if earlier shots found it.
 - The 30 m above a bright layer reads low by up to 1% of its counts, skylight included, since the counter can still be blind. That's allowed for in finding layers, and isn't corrected in the profile.
-- If a filter saw another sky than the profile's, by six standard errors and 5% over any 300 m, the report also has that filter's own layers and the shadows between them, and `--profile` doesn't. Its layer only fills 300 m or more of clear air between two others if it has an echo there, of six standard errors.
+- If a filter saw another sky than the profile's, by six standard errors and 5% over any 300 m, the report also has that filter's own layers and the shadows between them, but none above the highest, and `--profile` has neither. Its layer only fills 300 m or more of clear air between two others if it has an echo there, of six standard errors.
 
 ### Air that's unseen
 - So that rule 4 holds, clean air also reads as unseen above cloud from a depth of about 1.15 in all, and above faint layers from about 1.8. That falls to 0.7 where the layers' own echoes can't settle it, as when a cloud is too bright to measure or touches a faint layer.
-- In judging whether layers could be opaque, each is supposed to be cloud, which takes 18 units of light for each that it sends back. Where a faint layer and a cloud touch, both are supposed to be ash.
-- With `--filter`, the test of a run with no fit can hide clean air beside a layer from a depth of about 0.5.
+- A band needs over 25% of an empty sky's echo if the layers below were too bright to measure, or could have taken all but 2.5% of the light. In judging that, each is supposed to be cloud, which takes 18 units of light for each that it sends back. Where a faint layer and a cloud touch, both are supposed to be ash.
+- With `--filter`, a run with no fit has nothing clear above a height that some shot didn't measure, unless 300 m of air higher up returns over 25% of an empty sky's echo. That's for rule 4, and it can hide clean air beside a layer from a depth of about 0.5.
 - The last 1,000 shots include any that were lost or rejected. A layer, whether cloud or ash, is new if they differ from the whole run by six standard errors and 2%, in its echo or in the light above it. Air is unseen from a new layer's base, unless those shots show that it isn't opaque. So at night, earlier shots can leave the air clear above a new low cloud of depth 1.5, though that air would be unseen in a steady sky.
 - Air is unseen from where the last 1,000 shots can't show that they still had light, to three standard errors, or where a new layer leaves them too little to show an opaque cloud. The first can happen in a steady sky, in a long run behind a dark filter. The second happens by day above a low cloud deeper than about 1.1: `daylight 1` with `cloud 300..360 depth 1.3 shots 9001..10000` is clear to 12,630 m.
 
 ### Shadows
-- In a run too short to fit the channels, the lowest heights often can't be measured. Above such a height, a band between layers is in shadow if it's 270 m deep or more.
-- Air that's too dimly lit is plain unseen if it's above the highest layer, or if only cloud below or a late plume would put it in shadow. Those two only put a gap in shadow if it's at least 270 m deep.
-- If a new layer that may be opaque is too brief to have a row, it cuts a clear band in two, and the lower part is tested for a shadow as a band that ends in unseen air.
-- A plume is late if the last 1,000 shots differ from the whole run over any 300 m at or below its gap, by five standard errors and 2% more than cloud explains. The gap needs a layer on each side that the whole run or those shots can tell from it. If the whole run misses the lowest or highest layer, that layer is in shadow along with the gap.
+- A band can be in shadow if it has a layer below, and either has another above or ends in unseen air under 18 km. Each faint layer below is supposed to be ash, which takes 50 units of light for each that it sends back. The whole band is in shadow if its mean echo is 1.5 times or more what clean air would then return, or if such ash would have left no light.
+- A band between layers is also in shadow if any 300 m of it could be twice as bright as the air, allowing for thin ash further down and for errors of measurement. Above a height that wasn't measured, as the lowest often aren't in a run with no fit, that's any such band that's 270 m deep or more.
+- Cloud is taken to dim nothing, except that a gap between a faint layer and a higher layer allows for the light that any cloud below has taken.
+- A plume's gap is also judged by the last 1,000 shots if they differ from the whole run over any 300 m at or below it, by five standard errors and 2% more than cloud explains. The gap needs a layer on each side that the whole run or those shots can tell from it. If the whole run misses the lowest or highest layer, that layer is in shadow along with the gap.
+- Cloud below or a late plume only puts a gap in shadow if it's at least 270 m deep. There, and above the highest layer, air that's unseen for any other reason stays plain unseen.
+- If a new layer that may be opaque is too brief to have a row, it cuts a clear band in two, and the lower part is judged as a band that ends in unseen air.
 
 ### Periods
 - Periods are laid out over the shots that were asked for. So one in which the laser is stopped can have fewer than 1,000 shots, or run a few past its planned end, and it never joins the period before.
